@@ -74,6 +74,8 @@ pub fn Rect.long_axis(self) -> Axis {
 
 pub fn Rect.area(self) -> Int { @x.length() * @y.length() }
 
+pub fn Rect.is_point(self) -> Bool { @x.length() == 0 and @y.length() == 0 }
+
 pub fn Rect.holds(self, other: Rect) -> Bool { @x.holds(other.x) and @y.holds(other.y) }
 
 pub fn Rect.touches(self, other: Rect) -> Bool { @x.touches(other.x) and @y.touches(other.y) }

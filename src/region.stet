@@ -28,6 +28,9 @@ pub fn Region.of(rects: [Rect]) -> Region {
   Region { parts }
 }
 
+// A region with no thickness, such as a doorway. It has no outline.
+pub fn Region.line(line: Rect) -> Region { Region { parts: [line] } }
+
 pub fn Region.bounds(self) -> Rect { Rect.around(@parts) }
 
 pub fn Region.touches(self, other: Region) -> Bool {

@@ -1,0 +1,139 @@
+// Reads the list of a store's aisles, counters and doors, and refuses one that no real store has.
+import csv
+import unicode
+import ./geometry { Rect }
+import ./problem { Problem, read_rows }
+import ./region { Region }
+import ./store { Kind, Place, Store, wall_holding }
+
+// The limit is far beyond any store, and keeps the geometry's products well inside an Int.
+type Metres = Decimal(2) where 0 <= it <= 10_000
+
+data Row {
+  kind: Text,
+  name: Text,
+  department: Text = "",
+  x: Metres?,
+  y: Metres?,
+  width: Metres?,
+  depth: Metres?,
+}
+
+Row is csv.Csv
+
+pub fn read_store(text: Str) -> Store {
+  rows = read_rows<Row>(text, optional_columns: ["department"])
+  [(store_line, store_row)] = rows.filter(((_, row)) => row.is_store())
+    else fail Problem { message: "the list needs exactly one row whose kind is store" }
+  var store = empty_store(store_row) catch e { fail Problem.on_line(store_line, e.message) }
+
+  for (line, row) in rows {
+    if row.is_store() { continue }
+    add_place(edit store, row) catch e { fail Problem.on_line(line, e.message) }
+  }
+
+  store
+}
+
+fn Row.is_store(self) -> Bool { @kind.lower_ascii() == "store" }
+
+fn empty_store(row: Row) -> Store {
+  (some(width), some(depth)) = (row.width, row.depth)
+    else fail Problem { message: "the store needs a width and a depth" }
+  floor = Rect.at(
+    millimetres(row.x else 0),
+    millimetres(row.y else 0),
+    millimetres(width),
+    millimetres(depth),
+  )
+  if floor.area() == 0 {
+    fail Problem { message: "the store needs a width and a depth" }
+  }
+
+  if floor.x.low != 0 or floor.y.low != 0 {
+    fail Problem { message: "everything is measured from the store's corner, so its x and y are 0" }
+  }
+
+  Store { name: read_name(row.name), floor, departments: [], places: [] }
+}
+
+fn add_place(edit store: Store, row: Row) {
+  kind = Kind.from_name(row.kind.lower_ascii()) else {
+    kinds = Kind.all.map(known => known.name).join(", ")
+    fail Problem { message: "the kind \"{row.kind}\" isn't one of store, {kinds}" }
+  }
+
+  name = read_name(row.name)
+  region = if kind.is_door { read_opening(row, store.floor) } else { read_footprint(row) }
+  if not store.floor.holds(region.bounds()) {
+    fail Problem { message: "{name} reaches outside the store" }
+  }
+
+  // A door has no floor of its own, and so no texture.
+  has_department = not kind.is_door and not unicode.trim(row.department).is_empty()
+  department: Size? = if has_department {
+    find_or_add(edit store.departments, read_name(row.department))
+  } else {
+    none
+  }
+
+  place = Place { kind, name, department, region }
+  if store.places.first_where(other => collide(place, other)) is some(other) {
+    fail Problem { message: "{name} is in the way of {other.name}" }
+  }
+
+  store.places.push(place)
+}
+
+fn read_name(cell: Str) -> Text {
+  name = unicode.nfc(unicode.words(cell).join(" "))
+  if name.is_empty() { fail Problem { message: "the name is missing" } }
+  if not name.chars.all(c => unicode.is_printable(c)) {
+    fail Problem { message: "a name has a character that can't be printed" }
+  }
+
+  name
+}
+
+fn find_or_add(edit departments: List<Text>, name: Str) -> Size {
+  key = unicode.name_key(name)
+  if departments.find_where(known => unicode.name_key(known) == key) is some(at) { return at }
+  departments.push(name)
+  departments.size - 1
+}
+
+fn millimetres(length: Metres) -> Int { length.units * 10 }
+
+fn read_box(row: Row) -> Rect {
+  (some(x), some(y), some(width), some(depth)) = (row.x, row.y, row.width, row.depth)
+    else fail Problem { message: "x, y, width and depth are all needed" }
+  Rect.at(millimetres(x), millimetres(y), millimetres(width), millimetres(depth))
+}
+
+fn read_footprint(row: Row) -> Region {
+  box = read_box(row)
+  if box.area() == 0 {
+    fail Problem { message: "only a door can have a width or a depth of 0" }
+  }
+
+  Region.of([box])
+}
+
+fn read_opening(row: Row, floor: Rect) -> Region {
+  opening = read_box(row)
+  if opening.is_point() or wall_holding(floor, opening) is none {
+    fail Problem {
+      message: "a door has to lie along an outside wall, with either its width or its depth 0",
+    }
+  }
+
+  Region.line(opening)
+}
+
+// Fixtures may stand against each other, but nothing may stand against a door.
+fn collide(a: Place, b: Place) -> Bool {
+  if not a.kind.is_door and not b.kind.is_door { return a.region.overlaps(b.region) }
+  a.region.parts.any(part => {
+    b.region.parts.any(theirs => part.shared_with(theirs) is some(shared) and not shared.is_point())
+  })
+}

@@ -1,0 +1,59 @@
+const heading = "kind,name,department,x,y,width,depth\nstore,Shop,,0,0,20,10\n"
+
+fn refusal(rows: Str) -> Text {
+  _ = read_store(heading + rows) catch e { return e.message }
+  "accepted"
+}
+
+test "a list is read in millimetres, and departments are matched whatever their case" {
+  store = read_store(
+    heading + """
+      Aisle, Aisle  1 ,Dairy,1,2.5,0.75,6
+      counter,Cheese,DAIRY,1.75,2.5,2,1
+      obstacle,Pillar,,9,5,0.4,0.4
+      entrance,Way in,,4,0,2,0
+      """
+  )
+  expect store.floor == Rect.at(0, 0, 20_000, 10_000)
+  expect store.departments == ["Dairy"]
+  expect store.places.map(place => place.department) == [0, 0, none, none]
+  expect store.places[0].name == "Aisle 1"
+  expect store.places[0].region.parts == [Rect.at(1000, 2500, 750, 6000)]
+  expect store.wall_of(store.places[3]) == :front
+}
+
+test "there's one store, and it has a size" {
+  expect refusal("store,Other,,0,0,5,5") == "the list needs exactly one row whose kind is store"
+  expect read_store("") fails Problem { .. }
+  expect read_store("kind,name,x,y,width,depth\nstore,Shop,,,0,5") fails Problem {
+    message: "line 2: the store needs a width and a depth",
+  }
+
+  expect read_store("kind,name,x,y,width,depth\nstore,Shop,1,0,5,5") fails Problem { .. }
+}
+
+test "a mistake is reported with its line" {
+  expect refusal("shelf,Tea,,1,1,1,1").starts_with("line 3: the kind \"shelf\" isn't one of")
+  expect refusal("aisle, ,,1,1,1,1") == "line 3: the name is missing"
+  expect refusal("aisle,T\u{1}ea,,1,1,1,1")
+    == "line 3: a name has a character that can't be printed"
+  expect refusal("aisle,Tea,,1,1,,1") == "line 3: x, y, width and depth are all needed"
+  expect refusal("aisle,Tea,,1,1,0,1") == "line 3: only a door can have a width or a depth of 0"
+  expect refusal("aisle,Tea,,19,1,1.01,1") == "line 3: Tea reaches outside the store"
+  expect refusal("aisle,Tea,,{each("-1", "1.005", "one", "10001")},1,1,1").contains("line 3")
+}
+
+test "fixtures may touch, but not overlap" {
+  expect refusal("aisle,Tea,,1,1,1,1\naisle,Jam,,2,1,1,1") == "accepted"
+  expect refusal("aisle,Tea,,1,1,1,1\naisle,Jam,,1.99,1,1,1") == "line 4: Jam is in the way of Tea"
+}
+
+test "a door is in a wall, with nothing across it" {
+  expect refusal("door,Way in,,{each("4,1,2,0", "4,0,2,1", "4,0,0,0", "19,0,2,0")}")
+    .starts_with("line 3: a door has to lie along an outside wall")
+  expect refusal("door,Way in,,20,4,0,2\ndoor,Way out,,20,6,0,2\naisle,Tea,,19,3,1,1") == "accepted"
+  expect refusal("door,Way in,,4,0,2,0\naisle,Tea,,5,0,2,1")
+    == "line 4: Tea is in the way of Way in"
+  expect refusal("door,Way in,,4,0,2,0\ndoor,Way out,,5,0,2,0")
+    == "line 4: Way out is in the way of Way in"
+}

@@ -1,0 +1,23 @@
+// Something about an input that stops a map from being made, in words for the person who wrote it.
+import csv
+
+pub data Problem { message: Text }
+
+pub fn Problem.on_line(line: Int, message: Str) -> Problem {
+  Problem { message: "line {line}: {message}" }
+}
+
+// Reads a CSV file whose first line names its columns, and returns each row with its line number.
+pub fn read_rows<T: csv.Csv + Owned>(text: Str, optional_columns: [Str] = []) -> List<(Int, T)> {
+  options = csv.RecordOptions { allow_missing: optional_columns, trim_cells: true }
+  var rows = List<(Int, T)>()
+  {
+    var reader = csv.named_reader(text, ',')
+    reader.rename_columns(name => name.trim().lower_ascii())
+    while reader.next() { rows.push((reader.line, reader.decode<T>(options))) }
+  } catch e {
+    fail Problem { message: "{e}" }
+  }
+
+  rows
+}

@@ -1,0 +1,49 @@
+// The store, as its list describes it. Lengths are in millimetres. Seen from outside the front
+// wall, x runs to the right from the left wall, and y runs from the front wall to the back.
+import ./geometry { Axis, Rect, Span }
+import ./region { Region }
+
+// A shopper is taken to need this much room to walk between two things.
+pub const narrowest_walkway = 600
+
+pub table Kind | is_door: Bool {
+  aisle        | false
+  counter      | false
+  obstacle     | false
+  entrance     | true
+  exit         | true
+  door         | true
+}
+
+// `axis` is the one that you'd walk along to reach this side.
+pub table Side | axis: Axis | is_high: Bool {
+  left         | :x         | false
+  right        | :x         | true
+  front        | :y         | false
+  back         | :y         | true
+}
+
+pub fn Side.of(self, rect: Rect) -> Rect {
+  span = rect.along(@axis)
+  at = if @is_high { span.high } else { span.low }
+  Rect.on(@axis, Span { low: at, high: at }, rect.along(@axis.other()))
+}
+
+pub data Place {
+  kind: Kind,
+  name: Text,
+  department: Size?,  // a position in the store's departments
+  region: Region,
+}
+
+pub data Store { name: Text, floor: Rect, departments: List<Text>, places: List<Place> }
+
+pub fn Store.walls(self) -> List<Rect> { Side.all.map(side => side.of(@floor)) }
+
+pub fn wall_holding(floor: Rect, opening: Rect) -> Side? {
+  Side.all.first_where(side => side.of(floor).holds(opening))
+}
+
+pub fn Store.wall_of(self, door: Place) -> Side {
+  wall_holding(@floor, door.region.bounds()) else panic("every door is in a wall")
+}
