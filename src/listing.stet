@@ -1,13 +1,15 @@
 // Reads the list of a store's aisles, counters and doors, and refuses one that no real store has.
 import csv
 import unicode
-import ./geometry { Rect }
+import ./footprint { Footprint }
+import ./geometry { Point, Rect }
 import ./problem { Problem, read_rows }
-import ./region { Region }
 import ./store { Kind, Place, Store, wall_holding }
 
+type Hundredths = Decimal(2)
+
 // The limit is far beyond any store, and keeps the geometry's products well inside an Int.
-type Metres = Decimal(2) where 0 <= it <= 10_000
+type Metres = Hundredths where 0 <= it <= 10_000
 
 data Row {
   kind: Text,
@@ -17,19 +19,21 @@ data Row {
   y: Metres?,
   width: Metres?,
   depth: Metres?,
+  corners: Text = "",
 }
 
 Row is csv.Csv
 
 pub fn read_store(text: Str) -> Store {
-  rows = read_rows<Row>(text, optional_columns: ["department"])
+  rows = read_rows<Row>(text, optional_columns: ["department", "corners"])
   [(store_line, store_row)] = rows.filter(((_, row)) => row.is_store())
     else fail Problem { message: "the list needs exactly one row whose kind is store" }
   var store = empty_store(store_row) catch e { fail Problem.on_line(store_line, e.message) }
 
+  var footprints = List<Footprint>()
   for (line, row) in rows {
     if row.is_store() { continue }
-    add_place(edit store, row) catch e { fail Problem.on_line(line, e.message) }
+    add_place(edit store, edit footprints, row) catch e { fail Problem.on_line(line, e.message) }
   }
 
   store
@@ -38,6 +42,10 @@ pub fn read_store(text: Str) -> Store {
 fn Row.is_store(self) -> Bool { @kind.lower_ascii() == "store" }
 
 fn empty_store(row: Row) -> Store {
+  if not row.corners.is_empty() {
+    fail Problem { message: "the store is a box, so list what's missing from it as obstacles" }
+  }
+
   (some(width), some(depth)) = (row.width, row.depth)
     else fail Problem { message: "the store needs a width and a depth" }
   floor = Rect.at(
@@ -57,15 +65,16 @@ fn empty_store(row: Row) -> Store {
   Store { name: read_name(row.name), floor, departments: [], places: [] }
 }
 
-fn add_place(edit store: Store, row: Row) {
+// `footprints` has the true shape of each place that the store has so far.
+fn add_place(edit store: Store, edit footprints: List<Footprint>, row: Row) {
   kind = Kind.from_name(row.kind.lower_ascii()) else {
     kinds = Kind.all.map(known => known.name).join(", ")
     fail Problem { message: "the kind \"{row.kind}\" isn't one of store, {kinds}" }
   }
 
   name = read_name(row.name)
-  region = if kind.is_door { read_opening(row, store.floor) } else { read_footprint(row) }
-  if not store.floor.holds(region.bounds()) {
+  footprint = if kind.is_door { read_opening(row, store.floor) } else { read_footprint(row) }
+  if not store.floor.holds(footprint.region.bounds()) {
     fail Problem { message: "{name} reaches outside the store" }
   }
 
@@ -77,12 +86,35 @@ fn add_place(edit store: Store, row: Row) {
     none
   }
 
-  place = Place { kind, name, department, region }
+  place = Place {
+    kind,
+    name,
+    department,
+    region: footprint.region,
+    is_squared_off: footprint.is_squared_off(),
+  }
+
+  check_ways_stay_open(store, footprints, name, footprint)
   if store.places.first_where(other => collide(place, other)) is some(other) {
     fail Problem { message: "{name} is in the way of {other.name}" }
   }
 
   store.places.push(place)
+  footprints.push(footprint)
+}
+
+fn check_ways_stay_open(store: Store, footprints: [Footprint], name: Str, footprint: Footprint) {
+  if store.walls().any(wall => footprint.closes_way_to(Footprint.of_rect(wall))) {
+    fail Problem { message: "squaring off {name} would close the way between it and the wall" }
+  }
+
+  for at, other in footprints {
+    if footprint.closes_way_to(other) or other.closes_way_to(footprint) {
+      fail Problem {
+        message: "squaring off would close the way between {name} and {store.places[at].name}",
+      }
+    }
+  }
 }
 
 fn read_name(cell: Str) -> Text {
@@ -110,24 +142,45 @@ fn read_box(row: Row) -> Rect {
   Rect.at(millimetres(x), millimetres(y), millimetres(width), millimetres(depth))
 }
 
-fn read_footprint(row: Row) -> Region {
+// Reads a corner such as "4 2.5".
+fn read_corner(text: Str) -> Point? {
+  [x, y] = text.words().list() else return none
+  Point { x: millimetres(try read_metres(x)), y: millimetres(try read_metres(y)) }
+}
+
+fn read_metres(text: Str) -> Metres? { Metres.of(try Hundredths.read(text)) }
+
+fn read_footprint(row: Row) -> Footprint {
+  if not row.corners.is_empty() {
+    if [row.x, row.y, row.width, row.depth].any(cell => cell is not none) {
+      fail Problem { message: "give either corners, or x, y, width and depth, but not both" }
+    }
+
+    corners = row.corners.split(';').map(corner => {
+      read_corner(corner)
+        else fail Problem { message: "\"{corner.trim()}\" isn't an x and a y in metres" }
+    })
+
+    return Footprint.of_corners(corners)
+  }
+
   box = read_box(row)
   if box.area() == 0 {
     fail Problem { message: "only a door can have a width or a depth of 0" }
   }
 
-  Region.of([box])
+  Footprint.of_rect(box)
 }
 
-fn read_opening(row: Row, floor: Rect) -> Region {
+fn read_opening(row: Row, floor: Rect) -> Footprint {
   opening = read_box(row)
-  if opening.is_point() or wall_holding(floor, opening) is none {
+  if not row.corners.is_empty() or opening.is_point() or wall_holding(floor, opening) is none {
     fail Problem {
       message: "a door has to lie along an outside wall, with either its width or its depth 0",
     }
   }
 
-  Region.line(opening)
+  Footprint.of_rect(opening)
 }
 
 // Fixtures may stand against each other, but nothing may stand against a door.

@@ -57,3 +57,22 @@ test "a door is in a wall, with nothing across it" {
   expect refusal("door,Way in,,4,0,2,0\ndoor,Way out,,5,0,2,0")
     == "line 4: Way out is in the way of Way in"
 }
+
+fn with_corners(rows: Str) -> Store {
+  read_store("kind,name,x,y,width,depth,corners\nstore,Shop,0,0,20,10,\n{rows}")
+}
+
+test "a shape can be given by its corners" {
+  diamond = "counter,Fruit,,,,,2 1; 3 2; 2 3; 1 2\n"
+  fruit = with_corners(diamond).places[0]
+  expect fruit.region.parts == [Rect.at(1000, 1000, 2000, 2000)] and fruit.is_squared_off
+  expect with_corners(diamond + "aisle,Tea,3,3,1,4,") fails Problem {
+    message: "line 4: squaring off would close the way between Tea and Fruit",
+  }
+
+  expect with_corners("counter,Fruit,,,,,2 1; 3; 2 3") fails Problem {
+    message: "line 3: \"3\" isn't an x and a y in metres",
+  }
+
+  expect with_corners("counter,Fruit,1,,,,2 1; 3 2; 2 3") fails Problem { .. }
+}

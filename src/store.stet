@@ -34,6 +34,7 @@ pub data Place {
   name: Text,
   department: Size?,  // a position in the store's departments
   region: Region,
+  is_squared_off: Bool = false,  // its real sides are curved or slanted
 }
 
 pub data Store { name: Text, floor: Rect, departments: List<Text>, places: List<Place> }
