@@ -1,0 +1,61 @@
+import ./samples { english, english_table, shown }
+
+test "words are spelled without capitals, and numbers get their sign" {
+  expect shown(english().spell("Tea & Café")) == "⠞⠑⠁ ⠈⠯ ⠉⠁⠋⠘⠌⠑"
+  expect shown(english().spell("Aisle 120")) == "⠁⠊⠎⠇⠑ ⠼⠁⠃⠚"
+}
+
+test "a letter after a number isn't read as a digit" {
+  expect shown(english().spell("1b 12 1z")) == "⠼⠁⠰⠃ ⠼⠁⠃ ⠼⠁⠵"
+}
+
+test "a character that the table lacks is named, and not skipped" {
+  expect english().spell("50% off") fails Problem {
+    message: "the braille table has no row for \"%\", which is in \"50% off\"",
+  }
+}
+
+fn refusal(row: Str, replacement: Str) -> Text {
+  _ = Code.read(english_table.replace("\n{row}\n", "\n{replacement}\n")) catch e {
+    return e.message
+  }
+
+  "accepted"
+}
+
+test "a table that would mislead a reader is refused" {
+  expect refusal("b,12", "b,21") == "accepted"
+  expect refusal("b,12", "") == "the table has no row for \"b\""
+  expect refusal("b,12", "b,1") == "\"a\" and \"b\" have the same cell"
+  expect refusal("b,12", "b,1-2") == "\"b\" has to be a single cell"
+  expect refusal("b,12", "a,12") == "line 3: \"a\" is listed twice"
+  expect refusal("b,12", "bb,12").starts_with("line 3: \"bb\" isn't one character")
+  expect refusal("number,3456", "") == "the table has no row for \"number\""
+  expect refusal("number,3456", "number,56") == "the number and letter signs have the same cell"
+  expect refusal("number,3456", "number,1").starts_with("the number sign has the same cell")
+  dots = each("17", "11", "0", "x")
+  expect refusal("b,12", "b,{dots}") == "line 3: \"{dots}\" isn't a cell of dots 1 to 6"
+}
+
+test "digits with cells of their own need no signs" {
+  letters = english_table.lines()[..27].join("\n")
+  lowered = "1,2\n2,23\n3,25\n4,256\n5,26\n6,235\n7,2356\n8,236\n9,35\n0,356"
+  expect shown(Code.read("{letters}\n{lowered}").spell("12a")) == "⠂⠆⠁"
+}
+
+test "dots 1 to 3 go down the left of a cell, and 4 to 6 down the right" {
+  expect dots_of(Point { x: 100, y: 200 }, english().spell("b y")) == [
+    Point { x: 107, y: 207 },
+    Point { x: 107, y: 232 },
+    Point { x: 227, y: 207 },
+    Point { x: 227, y: 257 },
+    Point { x: 252, y: 207 },
+    Point { x: 252, y: 232 },
+    Point { x: 252, y: 257 },
+  ]
+}
+
+test "a line holds as many cells as fit" {
+  width = each(39..200)
+  expect width_of(cells_in(width)) <= width < width_of(cells_in(width) + 1)
+}
