@@ -1,0 +1,81 @@
+// Gives each place a short label that suggests its name.
+import unicode
+import ./braille { Cell, Code, alphabet }
+import ./store { Place }
+
+pub data Label { text: Text, cells: List<Cell> }
+
+// A longer number in a name is more likely a year or a stock code than a sign over an aisle.
+const longest_number = 3
+
+// Returns a label for each place, in the same order.
+pub fn assign(places: [Place], code: Code) -> List<Label> {
+  claim if succeeds { result.size == places.size }
+
+  // It's the cells that have to differ, since they're all that a finger can tell.
+  claim if succeeds {
+    every i in 0..result.size {
+      every j in 0..i { result[i].cells != result[j].cells }
+    }
+  }
+
+  var labels = List<Label>()
+  for at, place in places {
+    invariant labels.size == at
+    invariant every i in 0..labels.size {
+      every j in 0..i { labels[i].cells != labels[j].cells }
+    }
+
+    labels.push(first_free(wishes(place), labels, code))
+  }
+
+  labels
+}
+
+fn first_free(wishes: [Text], taken: [Label], code: Code) -> Label {
+  claim if succeeds {
+    every label in taken { label.cells != result.cells }
+  }
+
+  var attempt = 0
+  loop {
+    text = if attempt < wishes.size { wishes[attempt] } else { nth_spare(attempt - wishes.size) }
+    cells = code.spell(text)
+    if taken.all(label => label.cells != cells) { return Label { text, cells } }
+    attempt += 1
+  }
+}
+
+// The labels that would suit a place, best first: "Aisle 7" is 7, "Checkout 2" is c2, "Fish
+// counter" is fc and "Bakery" is ba. A lone letter is too easily taken for part of a texture.
+fn wishes(place: Place) -> List<Text> {
+  name = unicode.nfd(place.name).lower_ascii()
+  letters = name.chars.filter(c => c is 'a'..='z')
+  initials = name.words().filter_map(word => word.chars.first_where(c => c is 'a'..='z'))
+  initial = letters.first() else Char(place.kind.name[0])
+
+  var found = List<Text>()
+  numbers = unicode.split_where(name, c => not c.is_digit())
+  if numbers.first_where(digits => 1 <= digits.size <= longest_number) is some(number) {
+    if place.kind is :aisle { found.push(number) }
+    found.push("{initial}{number}")
+  }
+
+  for others in [initials, letters] {
+    for at in 1..others.size { found.push("{initial}{others[at]}") }
+  }
+
+  for letter in alphabet.chars { found.push("{initial}{letter}") }
+  found
+}
+
+// Counts aa, ab, … zz, aaa and so on, without end.
+fn nth_spare(n: Int) -> Text {
+  var text = "", left = n + alphabet.size + 1
+  while left > 0 {
+    text = "{Char(alphabet[(left - 1) % alphabet.size])}{text}"
+    left = (left - 1) / alphabet.size
+  }
+
+  text
+}
