@@ -75,6 +75,7 @@ fn choose(count: Size, contacts: [Contact], wants_variety: Bool) -> List<Texture
   for department in crowded_first(count, contacts) {
     invariant chosen.size == count
     invariant every c in contacts { chosen[c.a] is none or chosen[c.a] != chosen[c.b] }
+
     free = Texture.all.filter(texture => is_free(texture, department, contacts, chosen))
     uses =
       free.map(texture => if wants_variety { chosen.count(other => other == texture) } else { 0 })

@@ -1,0 +1,108 @@
+// The second step in simplifying: edges that nearly line up are made to. That evens out a ragged
+// row of shelf ends, and smooths away notches and bumps that would only confuse a finger.
+import ./geometry { Axis, Rect, Span, edges_along }
+import ./region { Region }
+import ./store { Store }
+
+// The farthest that an edge may move, in millimetres.
+pub const tolerance = 200
+
+// No gap between two places, or between a place and a wall, is closed, however narrow it is.
+pub fn simplified(store: Store) -> Store {
+  owners = store.places.map(place => place.region.parts) + store.walls().map(wall => [wall])
+  (across, along) = (Moves.new(owners, :x), Moves.new(owners, :y))
+
+  var simple = store
+  simple.floor = moved(store.floor, across, along)
+  for edit place in simple.places {
+    parts = place.region.parts.map(part => moved(part, across, along))
+    place.region = if place.kind.is_door { Region.line(parts[0]) } else { Region.of(parts) }
+  }
+
+  simple
+}
+
+// Where each edge on one axis goes.
+type Moves { edges: List<Int>, targets: List<Int> }
+
+fn Moves.new(owners: [List<Rect>], axis: Axis) -> Moves {
+  edges = edges_along(owners.flat_map(parts => parts), axis)
+  Moves { edges, targets: line_up(edges, fragile_spans(owners, axis)) }
+}
+
+fn Moves.apply(self, span: Span) -> Span {
+  Span { low: @target_of(span.low), high: @target_of(span.high) }
+}
+
+fn Moves.target_of(self, edge: Int) -> Int {
+  @targets[@edges.partition_point(other => other < edge)]
+}
+
+fn moved(rect: Rect, across: Moves, along: Moves) -> Rect {
+  Rect { x: across.apply(rect.x), y: along.apply(rect.y) }
+}
+
+// The thicknesses and the gaps that are small enough to vanish, and mustn't. A notch in one shape
+// isn't among them, and nor is a bump, since a bump's part runs right through the shape.
+fn fragile_spans(owners: [List<Rect>], axis: Axis) -> List<Span> {
+  var spans = Set<Span>()
+  for at, parts in owners {
+    for part in parts {
+      if 0 < part.along(axis).length() <= tolerance { spans.add(part.along(axis)) }
+      for others in owners[..at] {
+        for other in others {
+          gap = part.gap_to(other) else continue
+          if gap.axis == axis and gap.span.length() <= tolerance { spans.add(gap.span) }
+        }
+      }
+    }
+  }
+
+  spans.keys()
+}
+
+// Moves each edge down onto an earlier one, if that's near and no span in `keep` lies between them.
+fn line_up(edges: [Int], keep: [Span]) -> List<Int> {
+  require every j in 0..edges.size {
+    every i in 0..j { edges[i] <= edges[j] }
+  }
+
+  require every span in keep { span.low < span.high }
+
+  claim result.size == edges.size
+  claim every i in 0..edges.size { edges[i] - tolerance <= result[i] <= edges[i] }
+
+  // No edge passes another.
+  claim every j in 0..edges.size {
+    every i in 0..j { result[i] <= result[j] }
+  }
+
+  // Edges with a kept span between them stay apart.
+  claim every j in 0..edges.size {
+    every i in 0..j {
+      every span in keep {
+        if edges[i] <= span.low and span.high <= edges[j] { result[i] < result[j] }
+      }
+    }
+  }
+
+  var targets = List<Int>()
+  for at, edge in edges {
+    invariant targets.size == at
+    invariant every i in 0..at { edges[i] - tolerance <= targets[i] <= edges[i] }
+    invariant every j in 0..at {
+      every i in 0..j { targets[i] <= targets[j] }
+    }
+
+    invariant every i in 0..at {
+      every span in keep { span.low < targets[i] or edges[i] < span.high }
+    }
+
+    previous = targets.last() else edge
+    may_join =
+      edge - previous <= tolerance and keep.all(span => span.low < previous or edge < span.high)
+    targets.push(if may_join { previous } else { edge })
+  }
+
+  targets
+}
