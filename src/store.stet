@@ -48,3 +48,22 @@ pub fn wall_holding(floor: Rect, opening: Rect) -> Side? {
 pub fn Store.wall_of(self, door: Place) -> Side {
   wall_holding(@floor, door.region.bounds()) else panic("every door is in a wall")
 }
+
+// The stretches of outside wall that are left between the doors.
+pub fn Store.solid_walls(self) -> List<Rect> {
+  var stretches = List<Rect>()
+  for side in Side.all {
+    (wall, axis) = (side.of(@floor), side.axis.other())
+    doors = @places.filter(place => place.kind.is_door and @wall_of(place) == side)
+    openings = doors.map(door => door.region.bounds().along(axis)).sorted_by(span => span.low)
+    starts: List<Int> = [wall.along(axis).low] + openings.map(span => span.high)
+    ends: List<Int> = openings.map(span => span.low) + [wall.along(axis).high]
+    for at, low in starts {
+      if low < ends[at] {
+        stretches.push(Rect.on(axis, Span { low, high: ends[at] }, wall.along(side.axis)))
+      }
+    }
+  }
+
+  stretches
+}

@@ -1,0 +1,107 @@
+// Works out how much paper each part of the store needs, so that a finger can read it. Each need is
+// on one axis, which lets the two be laid out separately.
+import ./align
+import ./braille
+import ./geometry { Axis, Rect, Span, edges_along }
+import ./labels { Label }
+import ./patterns
+import ./ruler { Need }
+import ./sheet { Ink, MinimumGap }
+import ./store { Place, Side, Store, narrowest_walkway }
+
+// An entrance or an exit has an arrowhead, which reaches this far out from the wall's line.
+pub const arrow_depth = 40
+
+// The store, as one axis sees it.
+pub data Strip {
+  extent: Span,
+  edges: List<Int>,
+  needs: List<Need>,
+  places: List<Span>,
+  // The paper that's needed outside the first wall and the last, for doors' labels.
+  before: Int,
+  after: Int,
+}
+
+pub fn Strip.new(store: Store, labels: [Label], gap: MinimumGap, axis: Axis) -> Strip {
+  var needs = gap_needs(lines_of(store), gap, axis)
+  for at, place in store.places {
+    for part in place.region.parts {
+      if part.along(axis).length() == 0 { continue }
+      size = contents_size(place, part, labels[at], gap, axis) + 2 * clearance(gap)
+      needs.push(Need { span: part.along(axis), size })
+    }
+  }
+
+  [before, after] = Side.all
+      .filter(side => side.axis == axis)
+      .map(side => margin(store, labels, gap, side))
+    else panic("an axis has two sides")
+  Strip {
+    extent: store.floor.along(axis),
+    edges: edges_along(store.places.flat_map(place => place.region.parts) + [store.floor], axis),
+    needs,
+    places: store.places.map(place => place.region.bounds().along(axis)),
+    before,
+    after,
+  }
+}
+
+// From the middle of an outline or a wall to the nearest mark. A wall is the thicker.
+pub fn clearance(gap: MinimumGap) -> Int { Ink.wall.radius() + gap }
+
+pub fn label_size(label: Label, axis: Axis) -> Int {
+  if axis is :x { braille.width_of(label.cells.size) } else { braille.cell_height }
+}
+
+// From the wall's line to a door's label, which is outside the store.
+pub fn door_label_offset(door: Place, gap: MinimumGap) -> Int {
+  if door.kind is :door { clearance(gap) } else { arrow_depth + Ink.arrow.radius() + gap }
+}
+
+// Every part has room for the label and a patch of texture, end to end, since any part may be the
+// only one that's on some sheet.
+fn contents_size(place: Place, part: Rect, label: Label, gap: MinimumGap, axis: Axis) -> Int {
+  (size, patch) = (label_size(label, axis), patterns.smallest_patch(gap))
+  if place.kind.is_door { return max(size, 2 * (arrow_depth + Ink.arrow.radius())) }
+  if place.department is none { return size }
+  if axis == part.long_axis() { size + gap + patch } else { max(size, patch) }
+}
+
+fn margin(store: Store, labels: [Label], gap: MinimumGap, side: Side) -> Int {
+  var widest = Ink.wall.radius()
+  for at, place in store.places {
+    if not place.kind.is_door or store.wall_of(place) != side { continue }
+    widest = max(widest, door_label_offset(place, gap) + label_size(labels[at], side.axis))
+  }
+
+  widest
+}
+
+// A doorway counts as a line, though it isn't drawn, so that nothing crowds its arrow.
+fn lines_of(store: Store) -> List<Rect> {
+  store.solid_walls() + store.places.flat_map(place => {
+    if place.kind.is_door { place.region.parts } else { place.region.outline() }
+  })
+}
+
+// Lines that don't touch are kept apart on one axis. A walkway gets twice the minimum gap, so that
+// a finger can follow it.
+fn gap_needs(lines: [Rect], gap: MinimumGap, axis: Axis) -> List<Need> {
+  // Of the needs with one start and one size, the shortest implies the rest.
+  var nearest_end = Map<(Int, Int), Int>()
+  for at, line in lines {
+    for other in lines[..at] {
+      between = line.gap_to(other) else continue
+      if between.axis != axis { continue }
+
+      // Lining up the edges may have taken some of a walkway's width.
+      is_walkway = between.span.length() >= narrowest_walkway - align.tolerance
+      size = 2 * Ink.wall.radius() + if is_walkway { 2 * gap } else { gap }
+      edit end = nearest_end.get_or_insert((between.span.low, size), between.span.high)
+      end = min(end, between.span.high)
+    }
+  }
+
+  nearest_end.map(((low, size), high) => Need { span: Span { low, high }, size })
+}

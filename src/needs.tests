@@ -1,0 +1,39 @@
+import ./samples { english, shop }
+
+fn strip(rows: Str, axis: Axis) -> Strip {
+  store = shop(rows)
+  Strip.new(store, labels.assign(store.places, english()), 30, axis)
+}
+
+fn Strip.size_of(self, low: Int, high: Int) -> Int? {
+  @needs.filter(need => need.span == Span { low, high }).map(need => need.size).max()
+}
+
+test "a crack needs the minimum gap, and a walkway twice that" {
+  across = strip("aisle,A,,1,2,1,5,\naisle,B,,2.05,2,1,5,\naisle,C,,3.65,2,1,5,", :x)
+  expect across.size_of(2000, 2050) == 30 + 16
+  expect across.size_of(3050, 3650) == 60 + 16
+}
+
+test "edges that are close on one axis need nothing of it, if they're far apart on the other" {
+  expect strip("aisle,A,,1,1,1,2,\naisle,B,,2.05,6,1,2,", :x).size_of(2000, 2050) is none
+}
+
+test "a shelf needs its label's width across it, and a patch of texture as well along it" {
+  rows = "aisle,Aisle 12,Tea,1,2,1,5,"
+  expect strip(rows, :x).size_of(1000, 2000) == 159 + 76
+  expect strip(rows, :y).size_of(2000, 7000) == 64 + 30 + 100 + 76
+}
+
+test "a door breaks its wall, and needs room outside it" {
+  rows = "entrance,Way in,,0,0,2,0,\nexit,Way out,,2,0,1,0,\ndoor,Side,,20,4,0,1,"
+  expect shop(rows).solid_walls() == [
+    Rect.at(0, 0, 0, 10_000),
+    Rect.at(20_000, 0, 0, 4000),
+    Rect.at(20_000, 5000, 0, 5000),
+    Rect.at(3000, 0, 17_000, 0),
+    Rect.at(0, 10_000, 20_000, 0),
+  ]
+  expect (strip(rows, :y).before, strip(rows, :y).after) == (75 + 64, 8)
+  expect (strip(rows, :x).before, strip(rows, :x).after) == (8, 38 + 99)
+}
