@@ -1,6 +1,6 @@
 // A sheet of swell paper, and the marks that are raised on it. Lengths are in tenths of a
 // millimetre, from the top left corner.
-import ./braille { Cell }
+import ./braille { Cell, Code }
 import ./geometry { Point, Rect, Segment }
 
 // The least bare paper between separate marks. Under 2 mm, marks run together as they swell, and
@@ -55,3 +55,19 @@ pub data Writing { corner: Point, cells: List<Cell>, text: Text, is_label: Bool 
 pub fn Writing.bounds(self) -> Rect { braille.bounds_of(@corner, @cells.size) }
 
 pub data Sheet { title: Text, page: Rect, strokes: List<Stroke> = [], writing: List<Writing> = [] }
+
+pub fn sheet_title(kind: Str, number: Int, count: Int) -> Text {
+  if count == 1 { kind } else { "{kind} {number} of {count}" }
+}
+
+// A sheet with a heading at its top left, which also tells the reader which way up it goes. The
+// store's name is left off the heading if it doesn't fit.
+pub fn Sheet.headed(page: Rect, title: Str, store_name: Str, code: Code) -> Sheet {
+  area = printable(page)
+  full_title = "{title}, {store_name}"
+  fits = braille.width_of(code.spell(full_title).size) <= area.x.length()
+  text: Text = if fits { full_title } else { title }
+  corner = Point { x: area.x.low, y: area.y.low }
+  heading = Writing { corner, cells: code.spell(text), text, is_label: false }
+  Sheet { title: full_title, page, writing: [heading] }
+}

@@ -1,0 +1,63 @@
+import ./sheet { printable }
+import ./samples { english, shop, strewn }
+import ./spacing { find_crowding }
+
+fn drawn(store: Store, paper: Paper = :a4, gap: MinimumGap = 30) -> Drawing {
+  draw(store, Legend.new(store, english()), english(), paper, gap)
+}
+
+fn labels_on(sheet: Sheet) -> List<Text> {
+  sheet.writing.filter(line => line.is_label).map(line => line.text)
+}
+
+fn bounds_of(sheet: Sheet, ink: Ink) -> Rect {
+  Rect.around(sheet.strokes.filter(stroke => stroke.ink == ink).map(stroke => stroke.path.bounds()))
+}
+
+test "the front is at the bottom, and the left on the left" {
+  [sheet] = drawn(shop("aisle,Aisle 1,Tea,2,1,2,4,\ncounter,Fish,,14,8,4,1,")).sheets
+    else panic("one sheet")
+  (aisle, fish) = (bounds_of(sheet, :outline(0)), bounds_of(sheet, :outline(1)))
+  expect aisle.x.high < fish.x.low and fish.y.high < aisle.y.low
+  expect sheet.writing.map(line => line.text) == ["Map, Shop", "1", "fi"]
+  expect aisle.holds(sheet.writing[1].bounds()) and fish.holds(sheet.writing[2].bounds())
+  expect aisle.holds(bounds_of(sheet, :texture_dot))
+}
+
+test "an entrance's arrow points in, and an exit's points out" {
+  kind = each("entrance", "exit")
+  sheet =
+    drawn(shop("{kind},Door,,{each("4,0,2,0", "4,10,2,0", "0,4,0,2", "20,4,0,2")},")).sheets[0]
+  arrow = sheet.strokes.last() else panic("the arrow is drawn last")
+  walls = bounds_of(sheet, :wall)
+  expect walls.holds(Rect.between(arrow.path.to, arrow.path.to)) == (kind == "entrance")
+  expect not walls.touches(sheet.writing[1].bounds())
+}
+
+test "a fixture that's cut has its label on each piece" {
+  u_shape = "counter,Deli,Food,,,,,1 1; 19 1; 19 2; 2 2; 2 8; 19 8; 19 9; 1 9\n"
+  shelves = List.filled_by(12, at => "obstacle,Pillar,,{at + 4},4,0.4,1,").join("\n")
+  sheets = drawn(shop(u_shape + shelves)).sheets
+  expect sheets.map(sheet => labels_on(sheet).count(label => label == "de")) == [1, 2]
+  expect sheets.map(sheet => sheet.title) == ["Map 1 of 2, Shop", "Map 2 of 2, Shop"]
+}
+
+test "every mark is on the page and keeps the gap, and every place has its label" (
+  seed: u32,
+  paper: Paper,
+  gap: MinimumGap,
+) {
+  store = strewn(seed, 25)
+  sheets = drawn(store, paper, gap).sheets
+  for sheet in sheets {
+    expect find_crowding(
+      sheet,
+      gap,
+      (a, b) => a == b or a is :wall | :outline(_) and b is :wall | :outline(_),
+    ) is none
+    expect sheet.strokes.all(stroke => printable(sheet.page).holds(stroke.bounds()))
+    expect sheet.writing.all(line => printable(sheet.page).holds(line.bounds()))
+  }
+
+  expect Set.of(sheets.flat_map(sheet => labels_on(sheet))).size == store.places.size
+}
