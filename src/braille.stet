@@ -155,6 +155,30 @@ pub fn Code.spell(self, text: Str) -> List<Cell> {
   cells
 }
 
+// Breaks text into lines of at most `width` cells, between words where it can.
+pub fn Code.wrap(self, text: Str, width: Int) -> List<Text> {
+  var lines = List<Text>(), line = ""
+  for word in text.words() {
+    if not line.is_empty() and @spell("{line} {word}").size <= width {
+      line.add(" {word}")
+      continue
+    }
+
+    if not line.is_empty() { lines.push(replace(edit line, "")) }
+    for character in word.chars {
+      if @spell("{character}").size > width {
+        fail Problem { message: "the braille for \"{character}\" is longer than a line" }
+      }
+
+      if @spell("{line}{character}").size > width { lines.push(replace(edit line, "")) }
+      line.push_char(character)
+    }
+  }
+
+  if not line.is_empty() { lines.push(line) }
+  lines
+}
+
 fn Code.cells_for(self, character: Char) -> List<Cell>? {
   if character == ' ' { return [blank] }
   try @characters.get("{character}")

@@ -59,3 +59,9 @@ test "a line holds as many cells as fit" {
   width = each(39..200)
   expect width_of(cells_in(width)) <= width < width_of(cells_in(width) + 1)
 }
+
+test "lines break between words, and inside only a word that's too long" {
+  expect english().wrap("tea and jam 12", 7) == ["tea and", "jam 12"]
+  expect english().wrap("a 1234567 b", 5) == ["a", "1234", "567", "b"]
+  expect english().wrap("&", 1) fails Problem { .. }
+}

@@ -5,6 +5,12 @@ import ./store { Place }
 
 pub data Label { text: Text, cells: List<Cell> }
 
+// Spelled out, so that speech software says "B A" and doesn't try to pronounce it.
+pub fn Label.spoken(self) -> Text {
+  spaced = @text.chars.map(c => if c.is_digit() { "{c}" } else { "{c} " }).join("")
+  spaced.trim().upper_ascii()
+}
+
 // A longer number in a name is more likely a year or a stock code than a sign over an aisle.
 const longest_number = 3
 

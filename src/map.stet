@@ -34,6 +34,18 @@ pub fn draw(real: Store, legend: Legend, code: Code, paper: Paper, gap: MinimumG
   drawing
 }
 
+// The numbers of the sheets that have this label on them, counting from 1.
+pub fn Drawing.sheets_with(self, label: Label) -> List<Int> {
+  var numbers = List<Int>()
+  for at, sheet in @sheets {
+    if sheet.writing.any(line => line.is_label and line.cells == label.cells) {
+      numbers.push(at + 1)
+    }
+  }
+
+  numbers
+}
+
 // The part of the store that one sheet shows.
 data View { area: Rect, column: read Band, row: read Band }
 
