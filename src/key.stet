@@ -6,7 +6,7 @@ import ./legend { Legend }
 import ./map { Drawing }
 import ./store { Place, Store }
 import ./textures { Texture }
-import ./words { listed }
+import ./words { capitalized, listed }
 
 pub type Symbol = label(Label) | texture(Texture) | wall | arrow
 
@@ -98,7 +98,7 @@ pub fn Key.plain_text(self) -> Text {
 fn Symbol.spoken(self) -> Text {
   match self {
     :label(label) => label.spoken()
-    :texture(texture) => texture.words[..1].upper_ascii() + texture.words[1..]
+    :texture(texture) => capitalized(texture.words)
     :wall => "A thick line"
     :arrow => "An arrowhead"
   }

@@ -1,5 +1,7 @@
 // Small pieces of English that the key and the description share.
 
+type Thousandths = Decimal(3)
+
 // Gives "a", "a and b" or "a, b and c".
 pub fn listed(items: [Text]) -> Text {
   last = items.last() else return ""
@@ -7,3 +9,16 @@ pub fn listed(items: [Text]) -> Text {
 }
 
 expect listed(["a"]) == "a" and listed(["a", "b", "c"]) == "a, b and c"
+
+// In full, since speech software may read "m" as a letter.
+pub fn metres(millimetres: Size) -> Text {
+  if millimetres == 1000 { return "1 metre" }
+  "{Thousandths.units(millimetres).text().without_trailing_zeros()} metres"
+}
+
+expect [0, 50, 1000, 1800, 20_000].map(length => metres(length))
+  == ["0 metres", "0.05 metres", "1 metre", "1.8 metres", "20 metres"]
+
+pub fn capitalized(words: Str) -> Text {
+  words.first_bytes(1).upper_ascii() + words[words.first_bytes(1).size..]
+}

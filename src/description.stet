@@ -1,0 +1,181 @@
+// Describes the store in plain sentences, for speech software. The distances are the real ones,
+// from before any edge was lined up or any gap was widened.
+import graph
+import ./geometry { Axis, Rect }
+import ./legend { Legend }
+import ./map { Drawing }
+import ./sheet { Paper }
+import ./store { Kind, Place, Side, Store, narrowest_walkway }
+import ./words { capitalized, listed, metres }
+
+pub fn describe(store: Store, legend: Legend, drawing: Drawing, paper: Paper) -> Text {
+  var paragraphs: List<Text> = ["{store.name}.", overview(store), about_the_map(drawing, paper)]
+  paragraphs.append(aisle_orders(store))
+
+  // A visit begins at a door.
+  kinds: List<Kind> = [:entrance, :exit, :door, :aisle, :counter, :obstacle]
+  for kind in kinds {
+    if not store.places.any(place => place.kind == kind) { continue }
+    paragraphs.push("{capitalized(kind.name)}s.")
+    for at, place in store.places {
+      if place.kind != kind { continue }
+      details = if kind.is_door { door(store, at) } else { fixture(store, legend, at) }
+      paragraphs.push("{introduction(store, legend, drawing, at)} {details}")
+    }
+  }
+
+  paragraphs.join("\n\n") + "\n"
+}
+
+fn overview(store: Store) -> Text {
+  var text = "The store is {metres(store.floor.x.length())} wide, and "
+  text.add("{metres(store.floor.y.length())} from front to back.")
+  counts = Kind.all.filter_map(kind => {
+    count = store.places.count(place => place.kind == kind)
+    if count == 0 { none } else { count.with_noun(kind.name, "{kind.name}s") }
+  })
+
+  if not counts.is_empty() { text.add(" It has {listed(counts)}.") }
+  text
+    + " Left and right are always as you face the back of the store."
+    + " Only the nearest thing on each side of a place is named."
+}
+
+fn about_the_map(drawing: Drawing, paper: Paper) -> Text {
+  var text =
+    "The map is on {drawing.sheets.size.with_noun("sheet", "sheets")} of {paper.words} paper."
+  if drawing.sheets.size > 1 {
+    rows = (drawing.sheets.size / drawing.columns).with_noun("row", "rows")
+    text.add(" Lay them out in {rows} of {drawing.columns}, starting at the top left.")
+  }
+
+  text
+    + " With the heading at the top, the front of the store is nearest to you."
+    + " Small things and narrow gaps are enlarged, so take distances from here and not from the map."
+}
+
+// One sentence for each bank of aisles that stand side by side.
+fn aisle_orders(store: Store) -> List<Text> {
+  var sentences = List<Text>()
+  for axis in Axis.all {
+    aisles = store.places
+      .filter(place => place.kind is :aisle and place.region.bounds().long_axis() != axis)
+      .sorted_by(aisle => aisle.region.bounds().along(axis).low)
+    direction = if axis is :x { "left to right" } else { "front to back" }
+    for bank in banks(aisles, axis.other()) {
+      if bank.size > 1 {
+        sentences.push("From {direction}, you pass {bank.join(", then ")}.")
+      }
+    }
+  }
+
+  sentences
+}
+
+// Groups the aisles' names, by which aisles overlap along their length.
+fn banks(aisles: [Place], length: Axis) -> List<List<Text>> {
+  spans = aisles.map(aisle => aisle.region.bounds().along(length))
+  var groups = graph.UnionFind.new()
+  for at, span in spans {
+    for other in 0..at {
+      if span.overlaps(spans[other]) { _ = groups.union(at, other) }
+    }
+  }
+
+  var names = Map<Size, List<Text>>()
+  for at, bank in groups.labels(aisles.size) { names.get_or_insert(bank, []).push(aisles[at].name) }
+  names.values()
+}
+
+fn introduction(store: Store, legend: Legend, drawing: Drawing, at: Size) -> Text {
+  label = legend.labels[at]
+  var text = "{store.places[at].name} has the label {label.spoken()}"
+  if drawing.sheets.size > 1 {
+    text.add(", on map {listed(drawing.sheets_with(label).map(number => "{number}"))}")
+  }
+
+  text + "."
+}
+
+fn door(store: Store, at: Size) -> Text {
+  wall = store.wall_of(store.places[at])
+  opening = store.places[at].region.bounds().along(wall.axis.other())
+  from = if wall.axis is :y { "left" } else { "front" }
+  inward = Side.all.first_where(side => side.axis == wall.axis and side != wall)
+    else panic("every wall faces another")
+  ahead = nearest(store, at, inward)
+  "It's in the {wall.name} wall, {metres(opening.low)} from the {from} wall, and is {metres(opening.length())} wide."
+    + " Going straight in, you reach {listed(ahead.names)} after {metres(ahead.distance)}."
+}
+
+fn fixture(store: Store, legend: Legend, at: Size) -> Text {
+  place = store.places[at]
+  var text = match place.department {
+    some(number) =>
+      "It's in {store.departments[number]}, and its texture is {legend.textures[number].words}."
+    none => "It has no texture."
+  }
+
+  bounds = place.region.bounds()
+  text.add(
+    " It starts {metres(bounds.x.low)} from the left wall and {metres(bounds.y.low)} from the front,"
+  )
+  text.add(" and is {metres(bounds.x.length())} wide and {metres(bounds.y.length())} deep.")
+  if place.region.parts.size > 1 {
+    text.add(" Its shape isn't a plain box, and those sizes are overall.")
+  }
+
+  if place.is_squared_off {
+    text.add(" It has curved or slanted sides, which the map shows as square.")
+  }
+
+  for side in Side.all { text.add(" {beside(side, nearest(store, at, side))}") }
+  text
+}
+
+fn beside(side: Side, next: Nearest) -> Text {
+  direction = match side {
+    :left => "On its left"
+    :right => "On its right"
+    :front => "In front"
+    :back => "Behind"
+  }
+
+  (names, distance) = (listed(next.names), metres(next.distance))
+  if next.distance == 0 {
+    "{direction}, it touches {names}."
+  } else if next.distance < narrowest_walkway {
+    "{direction} is a gap of {distance}, too narrow to walk through, and then {names}."
+  } else {
+    "{direction} is a walkway of {distance}, and then {names}."
+  }
+}
+
+// There are several names if they're equally near.
+data Nearest { distance: Int, names: List<Text> }
+
+// What you'd meet first if you went straight out from this side of a place.
+fn nearest(store: Store, at: Size, side: Side) -> Nearest {
+  ours = store.places[at].region
+  to_wall =
+    distance_to(ours.bounds(), side.of(store.floor), side) else panic("a place is in the store")
+  var found = Nearest { distance: to_wall, names: ["the {side.name} wall"] }
+  for other_at, other in store.places {
+    if other_at == at { continue }
+    distances = ours.parts.flat_map(
+      part => other.region.parts.filter_map(theirs => distance_to(part, theirs, side))
+    )
+    distance = distances.min() else continue
+    if distance < found.distance { found = Nearest { distance, names: [] } }
+    if distance == found.distance { found.names.push(other.name) }
+  }
+
+  found
+}
+
+// Returns none unless `to` lies straight out from that side of `from`.
+fn distance_to(from: Rect, to: Rect, side: Side) -> Size? {
+  if not from.along(side.axis.other()).overlaps(to.along(side.axis.other())) { return none }
+  (ours, theirs) = (from.along(side.axis), to.along(side.axis))
+  Size.of(if side.is_high { theirs.low - ours.high } else { ours.low - theirs.high })
+}
