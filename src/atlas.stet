@@ -1,0 +1,37 @@
+// Everything that's made for one store: the map, its key and the description.
+import ./braille { Code }
+import ./description
+import ./inspection { find_fault }
+import ./key { Key }
+import ./key_sheets
+import ./legend { Legend }
+import ./map { Drawing }
+import ./sheet { MinimumGap, Paper, Sheet }
+import ./store { Store }
+
+pub data Atlas {
+  legend: Legend,
+  drawing: Drawing,
+  key_sheets: List<Sheet>,
+  key_text: Text,
+  description: Text,
+}
+
+pub fn Atlas.new(store: Store, code: Code, paper: Paper, gap: MinimumGap) -> Atlas {
+  claim if succeeds {
+    find_fault(store, result.legend.labels, result.drawing, result.key_sheets, gap) is none
+  }
+
+  legend = Legend.new(store, code)
+  drawing = map.draw(store, legend, code, paper, gap)
+  key = Key.new(store, legend, drawing)
+  sheets = key_sheets.draw(key, store.name, code, paper, gap)
+
+  // A reader can't see that a map is wrong, so she's better off with none.
+  if find_fault(store, legend.labels, drawing, sheets, gap) is some(fault) {
+    panic("the map failed its inspection: {fault}")
+  }
+
+  text = description.describe(store, legend, drawing, paper)
+  Atlas { legend, drawing, key_sheets: sheets, key_text: key.plain_text(), description: text }
+}

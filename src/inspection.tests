@@ -1,0 +1,49 @@
+import ./atlas { Atlas }
+import ./samples { english, shop, strewn }
+import ./sheet { MinimumGap, Paper }
+
+const two_aisles = "aisle,Aisle 1,Tea,3,2,1,5,\naisle,Aisle 2,Jam,6,2,1,5,"
+
+fn atlas_of(rows: Str) -> Atlas { Atlas.new(shop(rows), english(), :a4, 30) }
+
+fn fault_in(made: Atlas, rows: Str = two_aisles, gap: Int = 30) -> Fault? {
+  find_fault(shop(rows), made.legend.labels, made.drawing, made.key_sheets, gap)
+}
+
+test "any store passes, on any paper" (seed: u32, paper: Paper, gap: MinimumGap) {
+  store = strewn(seed, 40)
+  made = Atlas.new(store, english(), paper, gap)
+  expect find_fault(store, made.legend.labels, made.drawing, made.key_sheets, gap) is none
+}
+
+test "a closed walkway is caught" {
+  expect fault_in(atlas_of(two_aisles)) is none
+  expect fault_in(atlas_of(two_aisles.replace("6,2", "4,2"))) is some(:crowded(_, _))
+  expect fault_in(atlas_of(two_aisles.replace("3,2", "0,2"))) is some(:crowded(_, _))
+}
+
+test "aisles that have changed places are caught" {
+  expect fault_in(atlas_of(two_aisles.replace("3,2", "9,2"))) == :out_of_order("Aisle 1", "Aisle 2")
+  rows = "aisle,A,,2,2,9,1,\naisle,B,,2,5,9,1,"
+  expect fault_in(atlas_of(rows.replace("2,2", "2,8")), rows) == :out_of_order("A", "B")
+}
+
+test "a gap that's too small, a mark off the page and a missing outline are caught" {
+  var made = atlas_of(two_aisles)
+  expect fault_in(made, gap: 31) is some(:crowded(_, _))
+  made.drawing.sheets[0].strokes.retain(stroke => stroke.ink != :outline(1))
+  expect fault_in(made) == :not_drawn("Aisle 2")
+  made.key_sheets[0].writing[0].corner.x -= 1
+  expect fault_in(made) == :off_the_page("Key, Shop")
+}
+
+test "a label that's missing or repeated is caught" {
+  var made = atlas_of(two_aisles)
+  match each(0..3) {
+    0 => made.key_sheets[0].writing.retain(line => line.text != "2")
+    1 => made.drawing.sheets[0].writing.retain(line => line.text != "2")
+    else => made.key_sheets.push(made.key_sheets[0])
+  }
+
+  expect fault_in(made) == :wrong_labels
+}
