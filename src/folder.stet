@@ -1,0 +1,55 @@
+// Saves an atlas as one folder, whole or not at all. An earlier atlas is replaced outright, since a
+// sheet left over from it would have labels that the new key doesn't explain.
+import file_trees
+import io
+import system
+import ./atlas { Atlas }
+import ./sheet { Sheet }
+import ./svg
+
+pub data NotSaved { message: Text }
+
+pub fn save(made: Atlas, folder: Path, inputs: [Path]) {
+  obstacle = find_foreign_file(folder, inputs) catch e { fail NotSaved { message: e.unquoted() } }
+  if obstacle is some(name) {
+    fail NotSaved { message: "it holds {name}, which isn't part of a map" }
+  }
+
+  options = system.TreeOptions {
+    max_total_bytes: Size.largest(),
+    mode: 0o666,
+    replace_target: true,
+  }
+
+  file_trees.save_tree_with(folder, options, (edit tree) => {
+    add_sheets(edit tree, "map", made.drawing.sheets)
+    add_sheets(edit tree, "key", made.key_sheets)
+    tree.add_file("key.txt", add => add(made.key_text))
+    tree.add_file("description.txt", add => add(made.description))
+  }) catch e {
+    fail NotSaved { message: "{e}" }
+  }
+}
+
+fn add_sheets(edit tree: file_trees.TreeWriter, kind: Str, sheets: [Sheet]) {
+  for at, sheet in sheets {
+    tree.add_file("{kind}-{at + 1}.svg", add => add(svg.render(sheet)))
+  }
+}
+
+// Something in the folder that this program didn't write, and so mustn't remove.
+fn find_foreign_file(folder: Path, inputs: [Path]) -> Text? {
+  entries = io.list(folder) catch io.Error { reason: :missing, .. } { return none }
+  for entry in entries {
+    is_input = inputs.any(input => io.is_same_file(input, "{folder}/{entry.name}"))
+    if is_input or entry.stat.kind is not :file or not is_our_name(entry.name) { return entry.name }
+  }
+
+  none
+}
+
+fn is_our_name(name: Str) -> Bool {
+  if name is "key.txt" | "description.txt" { return true }
+  ("map" | "key", some(rest)) = name.cut('-') else return false
+  rest.strip_suffix(".svg") is some(number) and number.to_u64() is not none
+}
