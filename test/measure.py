@@ -1,0 +1,177 @@
+#!/usr/bin/env python3
+"""Measures the SVG files that the built program, $PROGRAM, saves.
+
+It shares no code with the program. It works in millimetres, as a printer would, and reads the
+braille back from the dots.
+"""
+import csv
+import math
+import os
+import random
+import subprocess
+import xml.etree.ElementTree as ElementTree
+from collections import defaultdict
+from pathlib import Path
+
+EXAMPLES = Path(__file__).resolve().parent.parent / "examples"
+SVG = "{http://www.w3.org/2000/svg}"
+ROUNDING = 1e-6
+
+
+def read_csv(path):
+    with open(path, encoding="utf-8") as file:
+        return list(csv.DictReader(file))
+
+
+DOTS = {row["character"]: row["dots"] for row in read_csv(EXAMPLES / "english.csv")}
+
+
+def spell(text):
+    """The cells of a text in English braille, each as its dot numbers."""
+    cells, previous = [], " "
+    for character in text.lower():
+        if character.isdigit() and not previous.isdigit():
+            cells.append(DOTS["number"])
+        if character in "abcdefghij" and previous.isdigit():
+            cells.append(DOTS["letter"])
+        cells += [""] if character == " " else DOTS[character].split("-")
+        previous = character
+    return cells
+
+
+class Mark:
+    """A line with round ends. A dot's two ends are the same."""
+
+    def __init__(self, element, owner, millimetres):
+        def get(name):
+            return float(element.get(name)) * millimetres
+
+        self.owner = owner
+        if element.tag == SVG + "circle":
+            self.start = self.end = complex(get("cx"), get("cy"))
+            self.radius = get("r")
+        else:
+            self.start, self.end = complex(get("x1"), get("y1")), complex(get("x2"), get("y2"))
+            self.radius = get("stroke-width") / 2
+
+    def distance_to(self, point):
+        along = self.end - self.start
+        share = min(1, max(0, ((point - self.start) / along).real)) if along else 0
+        return abs(self.start + along * share - point)
+
+    def separates_ends_of(self, other):
+        along = (self.end - self.start).conjugate()
+        return ((other.start - self.start) * along).imag * ((other.end - self.start) * along).imag < 0
+
+    def apart(self, other):
+        """The distance between the two lines' middles."""
+        if self.separates_ends_of(other) and other.separates_ends_of(self):
+            return 0
+        return min(a.distance_to(end) for a, b in [(self, other), (other, self)] for end in (b.start, b.end))
+
+    def squares(self, margin):
+        """The 20 mm squares of the page that this comes near."""
+        def covered(a, b):
+            return range(math.floor((min(a, b) - margin) / 20), math.floor((max(a, b) + margin) / 20) + 1)
+
+        return [(x, y) for x in covered(self.start.real, self.end.real) for y in covered(self.start.imag, self.end.imag)]
+
+
+def check_braille(dots, text):
+    """The dots are 1.4 mm across and spell the text, 2.5 mm apart in cells that are 6 mm apart."""
+    expected = [
+        complex(6 * at + 2.5 * ((int(dot) - 1) // 3), 2.5 * ((int(dot) - 1) % 3))
+        for at, cell in enumerate(spell(text))
+        for dot in cell
+    ]
+    assert len(dots) == len(expected), text
+    for dot, place in zip(dots, expected):
+        assert abs(dot.start - dots[0].start - (place - expected[0])) < ROUNDING, text
+        assert abs(dot.radius - 0.7) < ROUNDING, text
+
+
+def check_gaps(marks, gap, may_join):
+    nearby = defaultdict(list)
+    for mark in marks:
+        squares = mark.squares(gap / 2 + mark.radius)
+        for other in {other for square in squares for other in nearby[square]}:
+            if mark.owner == other.owner and mark.owner.startswith("braille"):
+                continue
+            apart = mark.apart(other)
+            is_joined = apart < ROUNDING and may_join(mark.owner, other.owner)
+            is_clear = apart - mark.radius - other.radius > gap - ROUNDING
+            assert is_joined or is_clear, (mark.owner, other.owner, mark.start)
+        for square in squares:
+            nearby[square].append(mark)
+
+
+def check_sheet(path, gap, may_join):
+    """Returns the cells of the sheet's labels."""
+    root = ElementTree.parse(path).getroot()
+    _, _, width, height = map(float, root.get("viewBox").split())
+    millimetres = float(root.get("width").removesuffix("mm")) / width
+    assert abs(float(root.get("height").removesuffix("mm")) - height * millimetres) < ROUNDING
+    assert not any(element.get("transform") for element in root.iter())
+
+    strokes, *lines = root.findall(SVG + "g")
+    marks, labels = [Mark(element, element.get("class"), millimetres) for element in strokes], []
+    for at, line in enumerate(lines):
+        dots = [Mark(element, f"braille {at}", millimetres) for element in line.findall(SVG + "circle")]
+        check_braille(dots, line.findtext(SVG + "title"))
+        marks += dots
+        if line.get("class") == "braille label":
+            labels.append(tuple(spell(line.findtext(SVG + "title"))))
+
+    check_gaps(marks, gap, may_join)
+    return labels
+
+
+def box_of(row):
+    """Left, front, right and back, in centimetres."""
+    if row.get("corners"):
+        xs, ys = zip(*([round(float(n) * 100) for n in corner.split()] for corner in row["corners"].split(";")))
+        return min(xs), min(ys), max(xs), max(ys)
+    x, y, width, depth = (round(float(row[name]) * 100) for name in ("x", "y", "width", "depth"))
+    return x, y, x + width, y + depth
+
+
+def check_store(path, paper, gap):
+    command = [os.environ["PROGRAM"], path, EXAMPLES / "english.csv", "-o", "out", "--paper", paper, "--gap", str(gap)]
+    subprocess.run(command, check=True)
+    floor, *places = map(box_of, read_csv(path))
+
+    def may_join(*owners):
+        boxes = [places[int(owner.split("-")[1]) - 1] for owner in owners if owner.startswith("outline")]
+        if len(boxes) == 2:
+            a, b = boxes
+            return a[0] <= b[2] and b[0] <= a[2] and a[1] <= b[3] and b[1] <= a[3]
+        if boxes and "wall" in owners:
+            return any(ours == walls for ours, walls in zip(boxes[0], floor))
+        return owners[0] == owners[1]
+
+    def labels_in(kind):
+        return [label for sheet in Path("out").glob(f"{kind}-*.svg") for label in check_sheet(sheet, gap, may_join)]
+
+    in_key = labels_in("key")
+    assert len(in_key) == len(set(in_key)) == len(places)
+    assert set(labels_in("map")) == set(in_key)
+
+
+def write_hypermarket(path, aisles, bays):
+    """Rows of shelving in bays that touch, each a little out of line with the last."""
+    generator = random.Random(1)
+    rows = ["kind,name,department,x,y,width,depth", f"store,Hypermarket,,0,0,{3 * aisles + 2},{4 * bays + 8}"]
+    rows += ["entrance,Way in,,1,0,2,0", "exit,Way out,,3,0,2,0"]
+    for aisle in range(aisles):
+        for bay in range(bays):
+            x, depth = 2 + 3 * aisle + generator.randrange(30) / 100, 2.5 if bay % 4 == 3 else 4
+            rows.append(f"aisle,Aisle {aisle + 1},Range {generator.randrange(aisles * bays)},{x:.2f},{5 + 4 * bay},1.2,{depth}")
+    Path(path).write_text("\n".join(rows))
+
+
+if __name__ == "__main__":
+    for paper, gap in [("a4", 3), ("a3", 3), ("letter", 6), ("tabloid", 2), ("braille", 4.5)]:
+        check_store(EXAMPLES / "market.csv", paper, gap)
+
+    write_hypermarket("hypermarket.csv", aisles=50, bays=12)
+    check_store("hypermarket.csv", "a3", 3)
