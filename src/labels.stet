@@ -25,29 +25,30 @@ pub fn assign(places: [Place], code: Code) -> List<Label> {
     }
   }
 
-  var labels = List<Label>()
+  var labels = List<Label>(), taken = Set<List<Cell>>()
   for at, place in places {
     invariant labels.size == at
+    invariant every label in labels { taken.has(label.cells) }
     invariant every i in 0..labels.size {
       every j in 0..i { labels[i].cells != labels[j].cells }
     }
 
-    labels.push(first_free(wishes(place), labels, code))
+    free = first_free(wishes(place), taken, code)
+    taken.add(free.cells)
+    labels.push(free)
   }
 
   labels
 }
 
-fn first_free(wishes: [Text], taken: [Label], code: Code) -> Label {
-  claim if succeeds {
-    every label in taken { label.cells != result.cells }
-  }
+fn first_free(wishes: [Text], taken: Set<List<Cell>>, code: Code) -> Label {
+  claim if succeeds { not taken.has(result.cells) }
 
   var attempt = 0
   loop {
     text = if attempt < wishes.size { wishes[attempt] } else { nth_spare(attempt - wishes.size) }
     cells = code.spell(text)
-    if taken.all(label => label.cells != cells) { return Label { text, cells } }
+    if not taken.has(cells) { return Label { text, cells } }
     attempt += 1
   }
 }
