@@ -1,3 +1,4 @@
+import ./listing
 import ./sheet { printable }
 import ./samples { english, shop, strewn }
 import ./spacing { find_crowding }
@@ -60,4 +61,47 @@ test "every mark is on the page and keeps the gap, and every place has its label
   }
 
   expect Set.of(sheets.flat_map(sheet => labels_on(sheet))).size == store.places.size
+}
+
+test "a narrow walkway is widened to twice the gap, and a crack to the gap" {
+  // A store so large that neither would show at all, if it were to scale.
+  store = listing.read_store("""
+    kind,name,x,y,width,depth
+    store,Warehouse,0,0,500,500
+    aisle,A,10,10,1,9
+    aisle,B,11.6,10,1,9
+    aisle,C,12.61,10,1,9
+    """)
+  gap = each(20, 30, 60)
+  sheet = drawn(store, :a4, gap).sheets[0]
+  [a, b, c] = [0, 1, 2].map(at => bounds_of(sheet, :outline(at)).grown(Ink.outline(at).radius()))
+    else panic("there are three")
+  expect b.x.low - a.x.high == 2 * gap + 6
+  expect c.x.low - b.x.high == gap + 6
+}
+
+test "each of two touching departments is filled with its own texture" {
+  sheet = drawn(shop("counter,Fish,Fish,2,2,6,4,\ncounter,Meat,Meat,8,2,6,4,")).sheets[0]
+  expect bounds_of(sheet, :outline(0)).holds(bounds_of(sheet, :texture_dot))
+  expect bounds_of(sheet, :outline(1)).holds(bounds_of(sheet, :texture_line))
+}
+
+test "a fixture in a department has some texture on every sheet that has its label" (
+  seed: u32,
+  gap: MinimumGap,
+) {
+  store = strewn(seed, 25)
+  legend = Legend.new(store, english())
+  for sheet in drawn(store, :a4, gap).sheets {
+    for at, place in store.places {
+      if place.department is none { continue }
+      for line in sheet.writing.filter(line => line.cells == legend.labels[at].cells) {
+        // The texture begins just beyond the label.
+        near = line.bounds().grown(2 * gap + 100)
+        expect sheet.strokes.any(
+          stroke => stroke.ink is :texture_dot | :texture_line and stroke.bounds().touches(near)
+        )
+      }
+    }
+  }
 }
