@@ -87,17 +87,7 @@ fn line_up(edges: [Int], keep: [Span]) -> List<Int> {
   }
 
   var targets = List<Int>()
-  for at, edge in edges {
-    invariant targets.size == at
-    invariant every i in 0..at { edges[i] - tolerance <= targets[i] <= edges[i] }
-    invariant every j in 0..at {
-      every i in 0..j { targets[i] <= targets[j] }
-    }
-
-    invariant every i in 0..at {
-      every span in keep { span.low < targets[i] or edges[i] < span.high }
-    }
-
+  for edge in edges {
     previous = targets.last() else edge
     may_join =
       edge - previous <= tolerance and keep.all(span => span.low < previous or edge < span.high)

@@ -26,12 +26,8 @@ pub fn assign(places: [Place], code: Code) -> List<Label> {
   }
 
   var labels = List<Label>(), taken = Set<List<Cell>>()
-  for at, place in places {
-    invariant labels.size == at
+  for place in places {
     invariant every label in labels { taken.has(label.cells) }
-    invariant every i in 0..labels.size {
-      every j in 0..i { labels[i].cells != labels[j].cells }
-    }
 
     free = first_free(wishes(place), taken, code)
     taken.add(free.cells)

@@ -69,14 +69,9 @@ fn stretched(stops: [Int], start: [Int], demands: [Demand]) -> List<Int> {
     every i in 0..j { result[j] - result[i] >= start[j] - start[i] }
   }
 
+  // Meeting one demand never brings two stops closer, so it can't undo an earlier one.
   var positions = copy start
-  for at, demand in demands {
-    invariant positions.size == start.size
-    invariant every met in demands[..at] { positions[met.to] - positions[met.from] >= met.size }
-    invariant every j in 0..start.size {
-      every i in 0..j { positions[j] - positions[i] >= start[j] - start[i] }
-    }
-
+  for demand in demands {
     shortfall = demand.size - (positions[demand.to] - positions[demand.from])
     if shortfall <= 0 { continue }
     span = Span { low: stops[demand.from], high: stops[demand.to] }

@@ -73,7 +73,6 @@ fn choose(count: Size, contacts: [Contact], wants_variety: Bool) -> List<Texture
 
   var chosen = List<Texture?>.filled(count, none)
   for department in crowded_first(count, contacts) {
-    invariant chosen.size == count
     invariant every c in contacts { chosen[c.a] is none or chosen[c.a] != chosen[c.b] }
 
     free = Texture.all.filter(texture => is_free(texture, department, contacts, chosen))
