@@ -20,14 +20,16 @@
 ## Other rules that a user would notice
 - Braille has dots 1.4 mm across, and lines 10 mm apart, or more if the gap needs it. It has no
   capitals or contractions. A character that's missing from the table is refused, and not skipped.
+- A line of braille counts as one mark, so the minimum gap is kept around it and not between its dots.
 - The program's own words are English. The sheets have no print, since print would swell too.
 - A rounded or slanted side is squared off outward, and the description measures to the squared
   shape. The list is refused if that would push a side out by a metre or more, or close a way past
   it. So long diagonal aisles have to be listed as boxes or in steps.
 - Edges within 20 cm of each other are lined up, which removes notches and bumps that small.
-- No gap between places is ever closed, however narrow. One of 60 cm or more is a walkway, and is
-  drawn at least twice the minimum gap wide. The description calls a narrower one too narrow to walk
-  through, though the map may stretch it as wide as a walkway.
+- No gap between places is ever closed, however narrow. One that's 60 cm or more from left to right,
+  or from front to back, is a walkway, and is drawn at least twice the minimum gap wide. The
+  description calls a narrower one too narrow to walk through, though the map may stretch it as wide
+  as a walkway.
 - The map isn't to scale: each fixture grows to hold its label and a patch of texture. A store that
   then doesn't fit is cut into rows and columns of sheets, along walkways where it can be. A fixture
   that's cut has its label on each piece.
