@@ -74,3 +74,114 @@ test "each mistake has its message and its exit code, and nothing is saved" with
     expect read_file("out/map-1.svg") is none
   })
 }
+
+// The sentences about the order of the aisles, for a store of this size with these aisles.
+fn orders_in(width: Int, depth: Int, aisles: Str) -> List<Text> {
+  write_file(
+    "store",
+    """
+      kind,name,department,x,y,width,depth,corners
+      store,Shop,,0,0,{width},{depth},
+      entrance,Way in,,1,0,1.5,0,
+      {aisles}
+      """,
+  )
+  expect run_command("store english --out map")
+    == CommandResult { stdout: "Saved 1 map sheet, 1 key sheet, key.txt and description.txt.\n" }
+  saved("map/description.txt")
+    .lines()
+    .filter(line => line.starts_with("From"))
+    .map(line => "{line}")
+}
+
+test "a long aisle doesn't join the front row to the back row" with scenarios {
+  with_tool(() => {
+    expect orders_in(14, 24, """
+      aisle,Aisle 1,Grocery,0,3,1,18,
+      aisle,Aisle 2,Grocery,3,3,1,8,
+      aisle,Aisle 3,Grocery,6,3,1,8,
+      aisle,Aisle 4,Grocery,9,3,1,8,
+      aisle,Aisle 5,Grocery,3,13,1,8,
+      aisle,Aisle 6,Grocery,6,13,1,8,
+      aisle,Aisle 7,Grocery,9,13,1,8,
+      """)
+      == [
+        "From left to right, you pass Aisle 1, then Aisle 2, then Aisle 3, then Aisle 4.",
+        "From left to right, you pass Aisle 1, then Aisle 5, then Aisle 6, then Aisle 7.",
+      ]
+  })
+}
+
+test "an L-shaped aisle is named where you reach it" with scenarios {
+  with_tool(() => {
+    expect orders_in(14, 20, """
+      aisle,Aisle 1,Grocery,2,3,1,10,
+      aisle,Aisle 2,Grocery,5,3,1,10,
+      aisle,Aisle 3,Grocery,8,3,1,10,
+      aisle,Aisle 4,Grocery,,,,,4 19; 13 19; 13 3; 14 3; 14 20; 4 20
+      """)
+      == ["From left to right, you pass Aisle 1, then Aisle 2, then Aisle 3, then Aisle 4."]
+  })
+}
+
+test "a wide aisle doesn't join the left row to the right row" with scenarios {
+  with_tool(() => {
+    expect orders_in(24, 14, """
+      aisle,Aisle 1,Grocery,3,0,18,1,
+      aisle,Aisle 2,Grocery,3,3,8,1,
+      aisle,Aisle 3,Grocery,3,6,8,1,
+      aisle,Aisle 4,Grocery,3,9,8,1,
+      aisle,Aisle 5,Grocery,13,3,8,1,
+      aisle,Aisle 6,Grocery,13,6,8,1,
+      aisle,Aisle 7,Grocery,13,9,8,1,
+      """)
+      == [
+        "From front to back, you pass Aisle 1, then Aisle 2, then Aisle 3, then Aisle 4.",
+        "From front to back, you pass Aisle 1, then Aisle 5, then Aisle 6, then Aisle 7.",
+      ]
+  })
+}
+
+test "staggered aisles make a row for each pair" with scenarios {
+  with_tool(() => {
+    expect orders_in(12, 18, """
+      aisle,Aisle 1,Grocery,2,2,1,6,
+      aisle,Aisle 2,Grocery,5,6,1,6,
+      aisle,Aisle 3,Grocery,8,10,1,6,
+      """)
+      == [
+        "From left to right, you pass Aisle 1, then Aisle 2.",
+        "From left to right, you pass Aisle 2, then Aisle 3.",
+      ]
+  })
+}
+
+test "a row with ragged ends has one sentence" with scenarios {
+  with_tool(() => {
+    expect orders_in(15, 13, """
+      aisle,Aisle 3,Grocery,8,2.1,1,8,
+      aisle,Aisle 1,Grocery,2,2,1,8,
+      aisle,Aisle 4,Grocery,11,2,1,4,
+      aisle,Aisle 2,Grocery,5,3,1,6,
+      """)
+      == ["From left to right, you pass Aisle 1, then Aisle 2, then Aisle 3, then Aisle 4."]
+  })
+}
+
+test "rows that meet end to end stay apart, and the front one comes first" with scenarios {
+  with_tool(() => {
+    expect orders_in(18, 13, """
+      aisle,Aisle 6,Grocery,9,7,6,1,
+      aisle,Aisle 5,Grocery,9,3,6,1,
+      aisle,Aisle 3,Grocery,1.5,6,1,4,
+      aisle,Aisle 4,Grocery,5,6,1,4,
+      aisle,Aisle 1,Grocery,2,2,1,4,
+      aisle,Aisle 2,Grocery,5,2,1,4,
+      """)
+      == [
+        "From left to right, you pass Aisle 1, then Aisle 2.",
+        "From left to right, you pass Aisle 3, then Aisle 4.",
+        "From front to back, you pass Aisle 5, then Aisle 6.",
+      ]
+  })
+}
