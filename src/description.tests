@@ -1,3 +1,5 @@
+import random
+import ./region { Region }
 import ./samples { english, shop }
 
 fn described(rows: Str) -> Text {
@@ -42,4 +44,117 @@ test "each bank of aisles has its own order" {
     "From left to right, you pass C, then D.",
     "From front to back, you pass E, then F.",
   ]
+}
+
+// A square floor of tiles, with aisles of any shape. The tests read the rows off its tiles, so they
+// share no geometry with the code.
+type TiledFloor { aisles: List<List<Tile>> }
+
+data Tile { x: Int, y: Int }
+
+const tiles_across = 10
+
+// Each aisle wanders in a few straight legs, which makes boxes, Ls, Us, steps and hooks.
+fn TiledFloor.new(seed: Int) -> TiledFloor {
+  var rng = random.new(seed), aisles = List<List<Tile>>()
+  for _ in 0..rng.between(2, 16) {
+    var tile = Tile { x: rng.below(tiles_across), y: rng.below(tiles_across) }
+    if aisles.any(other => other.has(tile)) { continue }
+
+    var tiles: List<Tile> = [tile]
+    for _ in 0..rng.between(1, 5) {
+      (across, along) = [(1, 0), (-1, 0), (0, 1), (0, -1)][rng.below(4)]
+      for _ in 0..rng.between(1, 6) {
+        next = Tile { x: tile.x + across, y: tile.y + along }
+        is_inside = 0 <= next.x < tiles_across and 0 <= next.y < tiles_across
+        if not is_inside or aisles.any(other => other.has(next)) { break }
+        tiles.push_unique(next)
+        tile = next
+      }
+    }
+
+    aisles.push(tiles)
+  }
+
+  TiledFloor { aisles }
+}
+
+// An aisle's name is its position in the list.
+fn TiledFloor.store(self) -> Store {
+  places = List.filled_by(@aisles.size, at => {
+    boxes = @aisles[at].map(tile => Rect.at(tile.x * 1000, tile.y * 1000, 1000, 1000))
+    Place { kind: :aisle, name: "{at}", department: none, region: Region.of(boxes) }
+  })
+
+  floor = Rect.at(0, 0, tiles_across * 1000, tiles_across * 1000)
+  Store { name: "Shop", floor, departments: [], places }
+}
+
+type Direction = left_to_right | front_to_back
+
+fn Direction.opening(self) -> Text { "From {@name.replace("_", " ")}, you pass " }
+
+fn direction_for(aisle: [Tile]) -> Direction {
+  (width, depth) = (Set.of(aisle.map(tile => tile.x)).size, Set.of(aisle.map(tile => tile.y)).size)
+  if depth >= width { :left_to_right } else { :front_to_back }
+}
+
+// The aisles that you'd pass on each line of tiles, from the front or the leftmost line.
+fn TiledFloor.walks(self, direction: Direction) -> List<List<Text>> {
+  List.filled_by(tiles_across, line => {
+    var passed = List<Text>()
+    for step in 0..tiles_across {
+      (x, y) = if direction is :left_to_right { (step, line) } else { (line, step) }
+      at = @aisles.find_where(aisle => aisle.has(Tile { x, y })) else continue
+      if direction_for(@aisles[at]) == direction { passed.push_unique("{at}") }
+    }
+
+    passed
+  })
+}
+
+fn names_in(sentence: Str, direction: Direction) -> List<Text>? {
+  names = try sentence.strip_prefix(direction.opening())
+  names.trim_suffix(".").split_text(", then ").map(name => "{name}")
+}
+
+fn is_all_in(row: [Text], other: [Text]) -> Bool { row.all(name => other.has(name)) }
+
+test "every sentence can be walked along one straight line" (seed: Int) {
+  floor = TiledFloor.new(seed)
+  for sentence in aisle_orders(floor.store()) {
+    expect Direction.all.any(direction => {
+      names_in(sentence, direction) is some(names) and floor.walks(direction).has(names)
+    })
+  }
+}
+
+test "aisles that stand side by side share a sentence" (seed: Int) {
+  floor = TiledFloor.new(seed)
+  sentences = aisle_orders(floor.store())
+  for direction in Direction.all {
+    rows = sentences.filter_map(sentence => names_in(sentence, direction))
+    for walk in floor.walks(direction) {
+      for at, name in walk {
+        for other in walk[..at] { expect rows.any(row => row.has(name) and row.has(other)) }
+      }
+    }
+  }
+}
+
+test "each row has a sentence, unless it's all in a longer or an earlier one" (seed: Int) {
+  floor = TiledFloor.new(seed)
+  var expected = List<Text>()
+  for direction in Direction.all {
+    rows = floor.walks(direction)
+    for at, row in rows {
+      is_in_longer = rows.any(other => other.size > row.size and is_all_in(row, other))
+      is_in_earlier = rows[..at].any(other => is_all_in(row, other))
+      if row.size >= 2 and not is_in_longer and not is_in_earlier {
+        expected.push("{direction.opening()}{row.join(", then ")}.")
+      }
+    }
+  }
+
+  expect aisle_orders(floor.store()) == expected
 }
