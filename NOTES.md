@@ -16,6 +16,9 @@
 4. If I can walk between two things in the store, my finger can pass between them on the map.
 5. The aisles come in the same order on the map as in the store.
 6. Departments that touch never feel the same.
+7. Each "From left to right" or "From front to back" sentence names the aisles in an order that I'd
+   really pass them, along one straight line.
+8. Any two aisles that run the same way and stand side by side share one of those sentences.
 
 ## Other rules that a user would notice
 - Braille has dots 1.4 mm across, and lines 10 mm apart, or more if the gap needs it. It has no
@@ -33,6 +36,13 @@
 - The map isn't to scale: each fixture grows to hold its label and a patch of texture. A store that
   then doesn't fit is cut into rows and columns of sheets, along walkways where it can be. A fixture
   that's cut has its label on each piece.
+- "From left to right" is about the aisles that are overall at least as deep as they're wide. A row
+  is all of those that one line parallel to the front wall goes through, in the order that it first
+  meets them. It goes by the squared-off shapes at real size, and a line along an aisle's very edge
+  isn't a row. Each row of two or more gets a sentence, front row first, unless its aisles are all in
+  a longer row or an earlier one. So an aisle may be in several. "From front to back" follows, and
+  does the same for the wider aisles, leftmost row first.
+- Aisles that share a name are still separate aisles, so two rows may read the same.
 - A numbered aisle is labelled with its number, and anything else with its initial and its number,
   or with two letters. Where two places want one label, the first in the list gets it. Names may repeat.
 - There are seven textures, so a larger store uses some for several departments. Touching at a

@@ -1,9 +1,9 @@
 // Describes the store in plain sentences, for speech software. The distances are the real ones,
 // from before any edge was lined up or any gap was widened.
-import graph
 import ./geometry { Axis, Rect }
 import ./legend { Legend }
 import ./map { Drawing }
+import ./rows { rows_along }
 import ./sheet { Paper }
 import ./store { Kind, Place, Side, Store, narrowest_walkway }
 import ./words { capitalized, listed, metres }
@@ -54,37 +54,23 @@ fn about_the_map(drawing: Drawing, paper: Paper) -> Text {
     + " Small things and narrow gaps are enlarged, so take distances from here and not from the map."
 }
 
-// One sentence for each bank of aisles that stand side by side.
+// One sentence for each row of aisles that stand side by side.
 fn aisle_orders(store: Store) -> List<Text> {
   var sentences = List<Text>()
   for axis in Axis.all {
-    aisles = store.places
-      .filter(place => place.kind is :aisle and place.region.bounds().long_axis() != axis)
-      .sorted_by(aisle => aisle.region.bounds().along(axis).low)
+    aisles = store.places.filter(
+      place => place.kind is :aisle and place.region.bounds().long_axis() != axis
+    )
     direction = if axis is :x { "left to right" } else { "front to back" }
-    for bank in banks(aisles, axis.other()) {
-      if bank.size > 1 {
-        sentences.push("From {direction}, you pass {bank.join(", then ")}.")
+    for row in rows_along(aisles.map(aisle => aisle.region), axis) {
+      if row.size > 1 {
+        names = row.map(at => aisles[at].name)
+        sentences.push("From {direction}, you pass {names.join(", then ")}.")
       }
     }
   }
 
   sentences
-}
-
-// Groups the aisles' names, by which aisles overlap along their length.
-fn banks(aisles: [Place], length: Axis) -> List<List<Text>> {
-  spans = aisles.map(aisle => aisle.region.bounds().along(length))
-  var groups = graph.UnionFind.new()
-  for at, span in spans {
-    for other in 0..at {
-      if span.overlaps(spans[other]) { _ = groups.union(at, other) }
-    }
-  }
-
-  var names = Map<Size, List<Text>>()
-  for at, bank in groups.labels(aisles.size) { names.get_or_insert(bank, []).push(aisles[at].name) }
-  names.values()
 }
 
 fn introduction(store: Store, legend: Legend, drawing: Drawing, at: Size) -> Text {

@@ -30,7 +30,7 @@ test "a small store is described in full" {
   ]
 }
 
-test "each bank of aisles has its own order" {
+test "each row of aisles has its own order" {
   text = described("""
     aisle,B,,4,1,1,3,
     aisle,A,,1,1,1,3,
@@ -44,6 +44,45 @@ test "each bank of aisles has its own order" {
     "From left to right, you pass C, then D.",
     "From front to back, you pass E, then F.",
   ]
+}
+
+fn orders(rows: Str) -> List<Text> {
+  described(rows).lines().filter(line => line.starts_with("From")).map(line => "{line}")
+}
+
+test "rows go by real sizes, though the map lines up edges that nearly agree" {
+  expect orders("aisle,A,,1,1,1,3,\naisle,B,,4,3.99,1,3,")
+    == ["From left to right, you pass A, then B."]
+  expect orders("aisle,A,,1,1,1,3,\naisle,B,,4,4,1,3,") == []
+}
+
+test "a square aisle is passed from left to right, and other fixtures aren't in a row" {
+  expect orders("""
+    aisle,Square,,7,1,2,2,
+    counter,Till,,4,1,1,3,
+    aisle,Wide,,11,1,3,1,
+    aisle,Deep,,1,1,1,3,
+    """)
+    == ["From left to right, you pass Deep, then Square."]
+}
+
+test "an aisle that's met twice is named once, in the order of the front row" {
+  // Behind the hook's short left arm, you'd meet Inner first.
+  expect orders("""
+    aisle,Inner,,3,3,1,5,
+    aisle,Hook,,,,,,1 1; 6 1; 6 9; 5 9; 5 2; 2 2; 2 4; 1 4
+    """)
+    == ["From left to right, you pass Hook, then Inner."]
+}
+
+test "aisles that share a name are still counted one by one" {
+  expect orders("""
+    aisle,Tea,,1,1,1,3,
+    aisle,Tea,,4,1,1,3,
+    aisle,Tea,,1,6,1,3,
+    aisle,Tea,,4,6,1,3,
+    """)
+    == List.filled(2, "From left to right, you pass Tea, then Tea.")
 }
 
 // A square floor of tiles, with aisles of any shape. The tests read the rows off its tiles, so they
