@@ -108,6 +108,10 @@ pub fn Rect.gap_to(self, other: Rect) -> Gap? {
 
 // Every coordinate at which one of these rectangles has an edge, in rising order.
 pub fn edges_along(rects: [Rect], axis: Axis) -> List<Int> {
+  claim every rect in rects {
+    result.has(rect.along(axis).low) and result.has(rect.along(axis).high)
+  }
+
   var edges = List<Int>()
   for rect in rects { edges.extend([rect.along(axis).low, rect.along(axis).high]) }
   edges.sort()
