@@ -175,3 +175,8 @@ if __name__ == "__main__":
 
     write_hypermarket("hypermarket.csv", aisles=50, bays=12)
     check_store("hypermarket.csv", "a3", 3)
+
+    # The bays meet end to end, so each of the 12 is a row of its own, across all 50 aisles.
+    row = ", then ".join(f"Aisle {aisle + 1}" for aisle in range(50))
+    orders = [line for line in Path("out/description.txt").read_text().splitlines() if line.startswith("From")]
+    assert orders == [f"From left to right, you pass {row}."] * 12
