@@ -27,7 +27,8 @@
 - The program's own words are English. The sheets have no print, since print would swell too.
 - A rounded or slanted side is squared off outward, and the description measures to the squared
   shape. The list is refused if that would push a side out by a metre or more, or close a way past
-  it. So long diagonal aisles have to be listed as boxes or in steps.
+  it. So long diagonal aisles, and long diagonal lanes into a fixture, have to be listed as boxes or
+  in steps.
 - Edges within 20 cm of each other are lined up, which removes notches and bumps that small.
 - No gap between places is ever closed, however narrow. One that's 60 cm or more from left to right,
   or from front to back, is a walkway, and is drawn at least twice the minimum gap wide. The

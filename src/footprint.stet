@@ -33,9 +33,11 @@ pub fn Footprint.of_corners(corners: [Point]) -> Footprint {
     fail Problem { message: "the corners have to go once around a shape, without crossing" }
   }
 
-  slants = slants_of(sides)
+  stretches = slanted_stretches(sides)
+  slants = stretches.map(stretch => end_to_end(stretch))
   region = cover(sides, slants)
-  if slants.any(slant => grows_too_far(sides, slant)) {
+  is_shape_on_left = is_anticlockwise(sides)
+  if stretches.any(stretch => grows_too_far(stretch, is_shape_on_left)) {
     fail Problem {
       message: "a slanted or curved side is too long to square off, so list it as a box or in steps",
     }
@@ -87,26 +89,28 @@ fn heading(side: Segment) -> (Int, Int) {
 
 fn is_slanted(side: Segment) -> Bool { side.from.x != side.to.x and side.from.y != side.to.y }
 
-// Joins up the slanted sides that follow each other and head the same way, as a quarter circle's
-// do.
-fn slants_of(sides: [Segment]) -> List<Segment> {
-  var stretches = List<Segment>()
+// Groups the slanted sides that follow each other and head the same way, as a quarter circle's do.
+fn slanted_stretches(sides: [Segment]) -> List<List<Segment>> {
+  var stretches = List<List<Segment>>()
   for side in sides {
-    if edit stretches.last() is some(last) and heading(last) == heading(side) {
-      last.to = side.to
+    if edit stretches.last() is some(last) and heading(last[0]) == heading(side) {
+      last.push(side)
     } else {
-      stretches.push(side)
+      stretches.push([side])
     }
   }
 
   // The list of corners may begin partway along a stretch.
-  last = stretches[stretches.size - 1]
-  if heading(last) == heading(stretches[0]) {
-    stretches[0].from = last.from
-    stretches.truncate(stretches.size - 1)
+  if heading(sides[sides.size - 1]) == heading(sides[0]) {
+    first = stretches.remove(0)
+    stretches[stretches.size - 1].append(first)
   }
 
-  stretches.filter(stretch => is_slanted(stretch))
+  stretches.filter(stretch => is_slanted(stretch[0]))
+}
+
+fn end_to_end(stretch: [Segment]) -> Segment {
+  Segment { from: stretch[0].from, to: stretch[stretch.size - 1].to }
 }
 
 // The shape, with the box around each slant added. No side passes through a cell that's outside
@@ -140,10 +144,16 @@ fn encloses(sides: [Segment], point: Point) -> Bool {
   crossings % 2 == 1
 }
 
-fn grows_too_far(sides: [Segment], slant: Segment) -> Bool {
+fn is_anticlockwise(sides: [Segment]) -> Bool { sides.sum(side => side.side_of(sides[0].from)) > 0 }
+
+// The box's outer corner is measured from this stretch alone. It may well land in another part of
+// the shape, but then the box has filled in a lane between the two.
+fn grows_too_far(stretch: [Segment], is_shape_on_left: Bool) -> Bool {
+  slant = end_to_end(stretch)
   corners = [Point { x: slant.from.x, y: slant.to.y }, Point { x: slant.to.x, y: slant.from.y }]
   corners.any(corner => {
-    not encloses(sides, corner) and not sides.any(side => side.is_near(corner, greatest_growth))
+    is_outer = (slant.side_of(corner) > 0) != is_shape_on_left
+    is_outer and not stretch.any(side => side.is_near(corner, greatest_growth))
   })
 }
 

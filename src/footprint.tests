@@ -1,3 +1,5 @@
+import random
+
 // The corners are in tenths of a metre.
 fn shape(corners: [(Int, Int)]) -> Footprint {
   Footprint.of_corners(corners.map(((x, y)) => Point { x: x * 100, y: y * 100 }))
@@ -82,4 +84,71 @@ test "a shape that's accepted has all its corners covered" (corners: [(Near, Nea
   for (x, y) in corners {
     expect footprint.region.parts.any(part => part.holds(box(x, y, 0, 0)))
   }
+}
+
+// A block of 16 by 10 metres, with a dead-end lane that goes in from its front and leans sideways.
+fn block_with_lane(width: Int, lean: Int, depth: Int) -> List<(Int, Int)> {
+  lane: List<(Int, Int)> = [
+    (60, 0),
+    (60 + lean, depth),
+    (60 + lean + width, depth),
+    (60 + width, 0),
+  ]
+  rest: List<(Int, Int)> = [(160, 0), (160, 100), (0, 100), (0, 0)]
+  lane + rest
+}
+
+test "a diagonal lane into a shape isn't filled in" {
+  corners = block_with_lane(40, each(-55, 55), 80)
+  expect shape(if each(false, true) { corners.reversed() } else { corners }) fails Problem {
+    message: "a slanted or curved side is too long to square off, so list it as a box or in steps",
+  }
+}
+
+test "a lane that leans only a little stays open" {
+  corners = block_with_lane(40, 5, 80)
+  lane = shape(if each(false, true) { corners.reversed() } else { corners })
+  expect not lane.region.parts.any(part => part.overlaps(box(65, 0, 35, 80)))
+}
+
+// By the angle that the outline turns through, as seen from the point.
+fn is_inside(corners: [(Int, Int)], x: F64, y: F64) -> Bool {
+  var angle = 0.0
+  for at, from in corners {
+    to = corners[(at + 1) % corners.size]
+    (ax, ay, bx, by) = (F64(from.0) - x, F64(from.1) - y, F64(to.0) - x, F64(to.1) - y)
+    angle += (ax * by - ay * bx).atan2(ax * bx + ay * by)
+  }
+
+  angle.abs() > 3.0
+}
+
+// Tries points that are a few centimetres off the corners' grid.
+fn expect_close_cover(corners: [(Int, Int)], size: Int, step: Int) {
+  footprint = shape(corners) catch _ { return }
+  for x in 0..size by step {
+    for y in 0..size by step {
+      point = Point { x: x * 100 + 37, y: y * 100 + 53 }
+      if footprint.region.parts.any(part => part.holds(Rect.between(point, point))) {
+        is_near = footprint.sides.any(side => side.is_near(point, 1000))
+        expect is_near or is_inside(corners, F64(x) + 0.37, F64(y) + 0.53)
+      } else {
+        expect not is_inside(corners, F64(x) + 0.37, F64(y) + 0.53)
+      }
+    }
+  }
+}
+
+test "squaring off covers all of a shape, and no floor that's a metre from it" (seed: u32) {
+  var rng = random.new(seed)
+  expect_close_cover(
+    block_with_lane(rng.between(1, 44), rng.between(-55, 55), rng.between(1, 90)),
+    160,
+    4,
+  )
+
+  // Corners in order around a middle make bays, spikes and curves.
+  var corners = List.filled_by(rng.between(3, 10), _ => (rng.below(30), rng.below(30)))
+  corners.sort_by(((x, y)) => (F64(y) - 14.5).atan2(F64(x) - 14.5))
+  expect_close_cover(corners, 30, 1)
 }
