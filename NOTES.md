@@ -29,7 +29,8 @@
   shape. The list is refused if that would push a side out by a metre or more, or close a way past
   it. So long diagonal aisles, and long diagonal lanes into a fixture, have to be listed as boxes or
   in steps.
-- Edges within 20 cm of each other are lined up, which removes notches and bumps that small.
+- Edges within 20 cm of each other are lined up, which removes notches and bumps that small. A
+  squared-off fixture keeps its narrow slits, since they may be wider in the store.
 - No gap between places is ever closed, however narrow. One that's 60 cm or more from left to right,
   or from front to back, is a walkway, and is drawn at least twice the minimum gap wide. The
   description calls a narrower one too narrow to walk through, though the map may stretch it as wide

@@ -2,14 +2,14 @@
 // row of shelf ends, and smooths away notches and bumps that would only confuse a finger.
 import ./geometry { Axis, Rect, Span, edges_along }
 import ./region { Region }
-import ./store { Store }
+import ./store { Place, Store }
 
 // The farthest that an edge may move, in millimetres.
 pub const tolerance = 200
 
 // No gap between two places, or between a place and a wall, is closed, however narrow it is.
 pub fn simplified(store: Store) -> Store {
-  owners = store.places.map(place => place.region.parts) + store.walls().map(wall => [wall])
+  owners = store.places.flat_map(place => kept_apart(place)) + store.walls().map(wall => [wall])
   (across, along) = (Moves.new(owners, :x), Moves.new(owners, :y))
 
   var simple = store
@@ -20,6 +20,12 @@ pub fn simplified(store: Store) -> Store {
   }
 
   simple
+}
+
+// A crack in a squared-off shape may be all that's left of a slanted walkway, so each of its parts
+// counts as a place of its own.
+fn kept_apart(place: Place) -> List<List<Rect>> {
+  if place.is_squared_off { place.region.parts.map(part => [part]) } else { [place.region.parts] }
 }
 
 // Where each edge on one axis goes.

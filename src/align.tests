@@ -42,3 +42,14 @@ test "what touched still touches, nothing else does, and nothing changes sides" 
     }
   }
 }
+
+test "a slanted way into a yard stays open, though squaring off left only a crack of it" {
+  // The slot through this ring's front is 78 cm wide, and 10 cm once its sides are square.
+  ring = "counter,Ring,,,,,,2 2; 4 2; 5 3; 3 3; 3 8; 9 8; 9 3; 6.1 3; 5.1 2; 10 2; 10 9; 2 9"
+  expect parts_of(ring) == [shop(ring).places[0].region.parts]
+}
+
+test "a slit that's really so narrow is smoothed away" {
+  slit = "counter,A,,,,,,1 1; 2 1; 2 2; 2.1 2; 2.1 1; 5 1; 5 3; 1 3"
+  expect parts_of(slit) == [[Rect.at(1000, 1000, 4000, 2000)]]
+}
