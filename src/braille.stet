@@ -38,9 +38,23 @@ pub fn dots_of(corner: Point, cells: [Cell]) -> List<Point> {
     (dot.x - corner.x - 7) % 60 is 0 | 25 and dot.y - corner.y - 7 is 0 | 25 | 50
   }
 
+  // The dots are just those that the cells raise.
+  claim every dot: Point {
+    result.has(dot) == is_dot_of(dot, corner, cells, 6 * cells.size)
+  }
+
+  // No dot strays from the room that the minimum gap is kept around.
+  claim every dot in result {
+    bounds_of(corner, cells.size).holds(Rect.between(dot, dot).grown(dot_radius))
+  }
+
   var dots = List<Point>()
   for at, cell in cells {
+    invariant every dot: Point { dots.has(dot) == is_dot_of(dot, corner, cells, 6 * at) }
+
     for bit in 0..6 {
+      invariant every dot: Point { dots.has(dot) == is_dot_of(dot, corner, cells, 6 * at + bit) }
+
       if (cell >> bit) & 1 == 0 { continue }
       dots.push(Point {
         x: corner.x + dot_radius + at * cell_pitch + bit / 3 * dot_pitch,
@@ -50,6 +64,35 @@ pub fn dots_of(corner: Point, cells: [Cell]) -> List<Point> {
   }
 
   dots
+}
+
+// Reads a point as a finger would: which cell it's in, and which of that cell's dots it is. Only
+// the line's first `count` positions are looked at, at six to a cell.
+spec fn is_dot_of(point: Point, corner: Point, cells: [Cell], count: Int) -> Bool {
+  (right, down) = (point.x - corner.x - 7, point.y - corner.y - 7)
+  number = match (right % 60, down) {
+    (0, 0) => 1
+    (0, 25) => 2
+    (0, 50) => 3
+    (25, 0) => 4
+    (25, 25) => 5
+    (25, 50) => 6
+    else => return false
+  }
+
+  at = right / 60
+  right >= 0 and at < cells.size and 6 * at + number <= count and is_raised(cells[at], number)
+}
+
+spec fn is_raised(cell: Int, number: Int) -> Bool {
+  match number {
+    1 => cell % 2 == 1
+    2 => cell / 2 % 2 == 1
+    3 => cell / 4 % 2 == 1
+    4 => cell / 8 % 2 == 1
+    5 => cell / 16 % 2 == 1
+    else => cell / 32 % 2 == 1
+  }
 }
 
 pub type Code {
@@ -92,6 +135,13 @@ pub fn Code.read(text: Str) -> Code {
 }
 
 fn read_cell(dots: Str) -> Cell? {
+  // The cell raises just the dots that the table lists.
+  claim if result is some(cell) {
+    every number in 1..=6 {
+      is_raised(cell, number) == dots.bytes.any(digit => digit == 48 + number)
+    }
+  }
+
   var bits: u8 = 0
   for dot in dots.bytes {
     if dot is not '1'..='6' { return none }
