@@ -1,9 +1,10 @@
 // Holds the finished sheets up against the store's list. It looks only at the marks, so it doesn't
 // depend on how the shapes were lined up, stretched or cut.
 import ./braille { Cell }
-import ./geometry { Axis, Point }
+import ./geometry { Axis, Point, Rect, Span }
 import ./labels { Label }
 import ./map { Drawing }
+import ./mosaic { Mosaic, is_closed }
 import ./sheet { Ink, Sheet, printable }
 import ./spacing { find_crowding }
 import ./store { Store }
@@ -32,7 +33,15 @@ pub fn find_fault(
   }
 
   if not labels_agree(labels, drawing.sheets, key) { return :wrong_labels }
-  order_fault(store, drawing, :x) else order_fault(store, drawing, :y)
+
+  mosaic = Mosaic.new(drawing, store.places.size)
+  for at, place in store.places {
+    if not place.kind.is_door and not is_closed(mosaic.outlines[at]) {
+      return :not_drawn(place.name)
+    }
+  }
+
+  order_fault(store, mosaic, :x) else order_fault(store, mosaic, :y)
 }
 
 fn is_printable(sheet: Sheet) -> Bool {
@@ -67,21 +76,19 @@ fn labels_on(sheets: [Sheet]) -> List<List<Cell>> {
   sheets.flat_map(sheet => sheet.writing.filter(line => line.is_label).map(line => line.cells))
 }
 
-// How far something is along the table that the sheets lie on: which sheet, and then where on it.
-type Reach = (Int, Int)
-
 // Whatever is wholly to the left of something in the store, or in front of it, is so on the map.
-fn order_fault(store: Store, drawing: Drawing, axis: Axis) -> Fault? {
-  extents = drawn_extents(drawing, axis)
+fn order_fault(store: Store, mosaic: Mosaic, axis: Axis) -> Fault? {
+  var extents = List<Extent>()
   for at, place in store.places {
-    if not place.kind.is_door and not extents.has(at) { return :not_drawn(place.name) }
+    if place.kind.is_door { continue }
+    drawn = Rect.around(mosaic.outlines[at]).along(axis)
+    extents.push(Extent { place: at, real: place.region.bounds().along(axis), drawn })
   }
 
-  real = store.places.map(place => place.region.bounds().along(axis))
-  for a, (_, end) in extents {
-    for b, (start, _) in extents {
-      if real[a].high <= real[b].low and start < end {
-        return :out_of_order(store.places[a].name, store.places[b].name)
+  for a in extents {
+    for b in extents {
+      if a.real.high <= b.real.low and b.drawn.low < a.drawn.high {
+        return :out_of_order(store.places[a.place].name, store.places[b.place].name)
       }
     }
   }
@@ -89,24 +96,5 @@ fn order_fault(store: Store, drawing: Drawing, axis: Axis) -> Fault? {
   none
 }
 
-// The first and the last reach of each place's outline.
-fn drawn_extents(drawing: Drawing, axis: Axis) -> Map<Size, (Reach, Reach)> {
-  var extents = Map<Size, (Reach, Reach)>()
-  for at, sheet in drawing.sheets {
-    for stroke in sheet.strokes {
-      :outline(place) = stroke.ink else continue
-      for end in [stroke.path.from, stroke.path.to] {
-        reach: Reach = match axis {
-          :x => (at % drawing.columns, end.x)
-          :y => (-(at / drawing.columns), -end.y)
-        }
-
-        edit extent = extents.get_or_insert(place, (reach, reach))
-        if reach < extent.0 { extent.0 = reach }
-        if reach > extent.1 { extent.1 = reach }
-      }
-    }
-  }
-
-  extents
-}
+// How far a place reaches along one axis, in the store and in the mosaic.
+data Extent { place: Size, real: Span, drawn: Span }

@@ -47,3 +47,24 @@ test "a label that's missing or repeated is caught" {
 
   expect fault_in(made) == :wrong_labels
 }
+
+// A counter that's cut across two sheets, with a row of aisles in front of it.
+fn two_sheets() -> Text {
+  aisles = List.filled_by(14, at => "aisle,Aisle {at + 1},Tea,{at + 1},2,0.5,6,")
+  "counter,Fish,Fish,1,9,18,0.8,\n{aisles.join("\n")}"
+}
+
+test "an outline with a side missing is caught" {
+  var made = atlas_of(two_aisles)
+  edit strokes = made.drawing.sheets[0].strokes
+  first = strokes.find_where(stroke => stroke.ink == :outline(0)) else panic("it's drawn")
+  _ = strokes.remove(first + each(0..4))
+  expect fault_in(made) == :not_drawn("Aisle 1")
+}
+
+test "lines that don't run on from one sheet to the next are caught" {
+  var made = atlas_of(two_sheets())
+  expect made.drawing.sheets.size == 2 and fault_in(made, two_sheets()) is none
+  made.drawing.floors[1].y.high += 1
+  expect fault_in(made, two_sheets()) == :not_drawn("Fish")
+}

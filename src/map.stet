@@ -13,7 +13,11 @@ import ./store { Place, Side, Store }
 import ./textures { Texture }
 
 // The sheets are in reading order, as they'd lie on a table: the back of the store comes first.
-pub data Drawing { columns: Int, sheets: List<Sheet> }
+pub data Drawing {
+  columns: Int,
+  sheets: List<Sheet>,
+  floors: List<Rect>,  // the part of each sheet that's inside the store's walls
+}
 
 pub fn draw(real: Store, legend: Legend, code: Code, paper: Paper, gap: MinimumGap) -> Drawing {
   store = align.simplified(real)
@@ -21,13 +25,15 @@ pub fn draw(real: Store, legend: Legend, code: Code, paper: Paper, gap: MinimumG
     (Strip.new(store, legend.labels, gap, :x), Strip.new(store, legend.labels, gap, :y))
   layout = Layout.new(across, along, paper, gap)
 
-  var drawing = Drawing { columns: layout.columns.size, sheets: [] }
+  var drawing = Drawing { columns: layout.columns.size, sheets: [], floors: [] }
   for row in layout.rows.reversed() {
     for column in layout.columns {
       title = sheet_title("Map", drawing.sheets.size + 1, layout.sheet_count())
       var sheet = Sheet.headed(layout.page, title, store.name, code)
-      draw_view(edit sheet, View { area: layout.map_area, column, row }, store, legend, gap)
+      view = View { area: layout.map_area, column, row }
+      draw_view(edit sheet, view, store, legend, gap)
       drawing.sheets.push(sheet)
+      drawing.floors.push(view.show(store.floor) else panic("every sheet shows some of the store"))
     }
   }
 
