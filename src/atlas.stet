@@ -19,7 +19,7 @@ pub data Atlas {
 
 pub fn Atlas.new(store: Store, code: Code, paper: Paper, gap: MinimumGap) -> Atlas {
   claim if succeeds {
-    find_fault(store, result.legend.labels, result.drawing, result.key_sheets, gap) is none
+    find_fault(store, result.legend.labels, result.drawing, result.key_sheets, code, gap) is none
   }
 
   legend = Legend.new(store, code)
@@ -28,7 +28,7 @@ pub fn Atlas.new(store: Store, code: Code, paper: Paper, gap: MinimumGap) -> Atl
   sheets = key_sheets.draw(key, store.name, code, paper, gap)
 
   // A reader can't see that a map is wrong, so she's better off with none.
-  if find_fault(store, legend.labels, drawing, sheets, gap) is some(fault) {
+  if find_fault(store, legend.labels, drawing, sheets, code, gap) is some(fault) {
     panic("the map failed its inspection: {fault}")
   }
 

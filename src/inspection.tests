@@ -7,13 +7,14 @@ const two_aisles = "aisle,Aisle 1,Tea,3,2,1,5,\naisle,Aisle 2,Jam,6,2,1,5,"
 fn atlas_of(rows: Str) -> Atlas { Atlas.new(shop(rows), english(), :a4, 30) }
 
 fn fault_in(made: Atlas, rows: Str = two_aisles, gap: Int = 30) -> Fault? {
-  find_fault(shop(rows), made.legend.labels, made.drawing, made.key_sheets, gap)
+  find_fault(shop(rows), made.legend.labels, made.drawing, made.key_sheets, english(), gap)
 }
 
 test "any store passes, on any paper" (seed: u32, paper: Paper, gap: MinimumGap) {
   store = strewn(seed, 40)
   made = Atlas.new(store, english(), paper, gap)
-  expect find_fault(store, made.legend.labels, made.drawing, made.key_sheets, gap) is none
+  expect find_fault(store, made.legend.labels, made.drawing, made.key_sheets, english(), gap)
+    is none
 }
 
 test "a closed walkway is caught" {
@@ -67,4 +68,56 @@ test "lines that don't run on from one sheet to the next are caught" {
   expect made.drawing.sheets.size == 2 and fault_in(made, two_sheets()) is none
   made.drawing.floors[1].y.high += 1
   expect fault_in(made, two_sheets()) == :not_drawn("Fish")
+}
+
+fn line_of(sheet: Sheet, text: Str) -> Size {
+  sheet.writing.find_where(line => line.text == text) else panic("{text} is on the sheet")
+}
+
+fn reword(edit sheet: Sheet, text: Str, new_text: Str) {
+  edit line = sheet.writing[line_of(sheet, text)]
+  line.text = new_text
+  line.cells = english().spell(new_text)
+}
+
+test "labels that have changed places on the map are caught" {
+  var made = atlas_of(two_aisles)
+  for (text, new_text) in [("1", "3"), ("2", "1"), ("3", "2")] {
+    reword(edit made.drawing.sheets[0], text, new_text)
+  }
+
+  expect fault_in(made) == :label_astray("Aisle 1")
+}
+
+test "a label in the crook of its own L is caught" {
+  ell = "counter,Deli,,,,,,1 1; 19 1; 19 3; 3 3; 3 9; 1 9"
+  var made = atlas_of(ell)
+  floor = made.drawing.floors[0]
+  made.drawing.sheets[0].writing[1].corner = Point { x: floor.x.middle(), y: floor.y.middle() }
+  expect fault_in(made, ell) == :label_astray("Deli")
+}
+
+test "a piece of a fixture with no label is caught" {
+  var made = atlas_of(two_sheets())
+  made.drawing.sheets[each(0, 1)].writing.retain(line => line.text != "fi")
+  expect fault_in(made, two_sheets()) == :label_astray("Fish")
+}
+
+test "an entry in the key that names another place is caught" {
+  var made = atlas_of(two_aisles)
+  reword(edit made.key_sheets[0], "Aisle 1, Tea", each("Aisle 2, Jam", "Aisle 12, Tea", "Tea"))
+  expect fault_in(made) == :wrong_entry("Aisle 1")
+}
+
+test "braille that doesn't spell its words is caught" {
+  var made = atlas_of(two_aisles)
+  edit sheet = made.key_sheets[0]
+  sheet.writing[line_of(sheet, "Aisle 1, Tea")].cells = english().spell("Aisle 2, Tea")
+  expect fault_in(made) == :misspelled("Aisle 1, Tea")
+}
+
+test "a name that runs over several lines and sheets passes" {
+  rows = "aisle,{"Tea and jam ".repeat(90)}{"7".repeat(70)},Tea,3,2,1,5,\naisle,Jam,Tea,6,2,1,5,"
+  made = atlas_of(rows)
+  expect made.key_sheets.size > 2 and fault_in(made, rows) is none
 }

@@ -60,3 +60,20 @@ pub fn is_closed(sides: [Rect]) -> Bool {
 
   not sides.is_empty() and ends.all((_, count) => count % 2 == 0)
 }
+
+// A point is inside if a line from it to the left crosses the sides an odd number of times.
+fn encloses(sides: [Rect], point: Point) -> Bool {
+  sides.count(side => side.x.high < point.x and side.y.low <= point.y < side.y.high) % 2 == 1
+}
+
+// Whether a mark is on this tile and inside these sides. It mustn't be lying across one of them.
+pub fn Tile.has_inside(self, sides: [Rect], mark: Rect) -> Bool {
+  located = @locate(mark)
+  @floor.holds(located) and encloses(sides, Point { x: located.x.low, y: located.y.low })
+}
+
+// Whether any of the shape with these sides is on this tile. It may cover all of it.
+pub fn Tile.shows(self, sides: [Rect]) -> Bool {
+  sides.any(side => side.overlaps(@floor))
+    or encloses(sides, Point { x: @floor.x.middle(), y: @floor.y.middle() })
+}
