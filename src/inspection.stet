@@ -1,14 +1,16 @@
 // Holds the finished sheets up against the store's list. It looks only at the marks, so it doesn't
 // depend on how the shapes were lined up, stretched or cut.
 import ./braille { Cell, Code }
+import ./feel
 import ./geometry { Axis, Point, Rect, Span }
-import ./key_reader
+import ./key_reader { Reading }
 import ./labels { Label }
 import ./map { Drawing }
-import ./mosaic { Mosaic, is_closed }
-import ./sheet { Ink, Sheet, Writing, printable }
+import ./mosaic { Mosaic, Tile, is_closed }
+import ./sheet { Ink, Sheet, Stroke, Writing, printable }
 import ./spacing { find_crowding }
 import ./store { Store }
+import ./textures { Texture }
 
 pub type Fault =
   | off_the_page(sheet: Text)
@@ -18,6 +20,9 @@ pub type Fault =
   | wrong_entry(place: Text)
   | not_drawn(place: Text)
   | label_astray(place: Text)
+  | texture_astray(sheet: Text)
+  | wrong_texture(place: Text)
+  | feel_the_same(first: Text, second: Text)
   | out_of_order(first: Text, second: Text)
 
 pub fn find_fault(
@@ -50,10 +55,12 @@ pub fn find_fault(
     }
   }
 
+  entries = key_reader.read_entries(key, gap)
   order_fault(store, mosaic, :x)
     else order_fault(store, mosaic, :y)
     else label_fault(store, labels, drawing, mosaic)
-    else entry_fault(store, labels, key)
+    else entry_fault(store, labels, entries)
+    else texture_fault(store, drawing, mosaic, entries)
 }
 
 fn is_printable(sheet: Sheet) -> Bool {
@@ -118,11 +125,78 @@ fn boxes_of(label: Label, sheet: Sheet) -> List<Rect> {
 }
 
 // The words beside each label in the key begin with the name of the place that has it.
-fn entry_fault(store: Store, labels: [Label], key: [Sheet]) -> Fault? {
-  entries = key_reader.read_labels(key)
+fn entry_fault(store: Store, labels: [Label], entries: [Reading]) -> Fault? {
   for at, place in store.places {
-    if not entries.any(entry => entry.label == labels[at].cells and entry.starts_with(place.name)) {
+    symbol: key_reader.Symbol = :label(labels[at].cells)
+    if not entries.any(entry => entry.symbol == symbol and entry.starts_with(place.name)) {
       return :wrong_entry(place.name)
+    }
+  }
+
+  none
+}
+
+// A fixture in a department has one texture, on every sheet that shows it, and the key lists the
+// department beside a sample of that. Other fixtures are bare, and so is the floor.
+fn texture_fault(store: Store, drawing: Drawing, mosaic: Mosaic, entries: [Reading]) -> Fault? {
+  var felt = List<Texture?>.filled(store.departments.size, none)
+  for number, sheet in drawing.sheets {
+    fillings =
+      fillings_on(sheet, mosaic.tiles[number], mosaic) else return :texture_astray(sheet.title)
+    for at, strokes in fillings {
+      place = store.places[at]
+      department = place.department else {
+        if strokes.is_empty() { continue }
+        return :wrong_texture(place.name)
+      }
+
+      texture = feel.texture_of(strokes) else return :wrong_texture(place.name)
+      is_right = if felt[department] is some(before) {
+        texture == before
+      } else {
+        is_in_key(store.departments[department], texture, entries)
+      }
+
+      if not is_right { return :wrong_texture(place.name) }
+      felt[department] = texture
+    }
+  }
+
+  likeness_fault(store, felt)
+}
+
+// The strokes of texture in each place that the sheet shows, or none if one is outside them all.
+fn fillings_on(sheet: Sheet, tile: Tile, mosaic: Mosaic) -> Map<Size, List<Stroke>>? {
+  var fillings = Map<Size, List<Stroke>>()
+  for at, sides in mosaic.outlines {
+    if tile.shows(sides) { fillings[at] = [] }
+  }
+
+  shown = fillings.keys()
+  for stroke in sheet.strokes {
+    if stroke.ink is not :texture_line | :texture_dot { continue }
+    start = Rect.between(stroke.path.from, stroke.path.from)
+    at = try shown.first_where(at => tile.has_inside(mosaic.outlines[at], start))
+    fillings.get_or_insert(at, []).push(stroke)
+  }
+
+  fillings
+}
+
+fn is_in_key(department: Str, texture: Texture, entries: [Reading]) -> Bool {
+  [entry] = entries.filter(entry => entry.symbol == :sample(texture)) else return false
+  entry.lists(department)
+}
+
+// `felt` has the texture that was found on the sheets for each department.
+fn likeness_fault(store: Store, felt: [Texture?]) -> Fault? {
+  for at, place in store.places {
+    ours = place.department else continue
+    for other in store.places[..at] {
+      theirs = other.department else continue
+      if ours != theirs and felt[ours] == felt[theirs] and place.region.touches(other.region) {
+        return :feel_the_same(other.name, place.name)
+      }
     }
   }
 

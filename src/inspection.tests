@@ -1,4 +1,7 @@
 import ./atlas { Atlas }
+import ./key { Key }
+import ./key_sheets
+import ./legend { Legend }
 import ./samples { english, shop, strewn }
 import ./sheet { MinimumGap, Paper }
 
@@ -120,4 +123,43 @@ test "a name that runs over several lines and sheets passes" {
   rows = "aisle,{"Tea and jam ".repeat(90)}{"7".repeat(70)},Tea,3,2,1,5,\naisle,Jam,Tea,6,2,1,5,"
   made = atlas_of(rows)
   expect made.key_sheets.size > 2 and fault_in(made, rows) is none
+}
+
+// As if the textures had been assigned this way.
+fn textured(rows: Str, on_map: [Texture], in_key: [Texture]) -> Atlas {
+  (store, made) = (shop(rows), atlas_of(rows))
+  drawing = map.draw(store, Legend { ..made.legend, textures: copy on_map }, english(), :a4, 30)
+  key = Key.new(store, Legend { ..made.legend, textures: copy in_key }, drawing)
+  Atlas { ..made, drawing, key_sheets: key_sheets.draw(key, "Shop", english(), :a4, 30) }
+}
+
+test "departments that touch and feel the same are caught, even at a corner" {
+  same = List.filled(2, each(Texture.all))
+  expect fault_in(textured(two_aisles, same, same)) is none
+  rows = two_aisles.replace("6,2,1,5", each("4,2,1,5", "4,7,1,2"))
+  expect fault_in(textured(rows, same, same), rows) == :feel_the_same("Aisle 1", "Aisle 2")
+}
+
+test "a texture that the key gives to another department is caught" {
+  made = textured(two_aisles, [:grid, :crosses], [:crosses, :grid])
+  expect fault_in(made) == :wrong_texture("Aisle 1")
+}
+
+test "a department that's bare or has two textures is caught, and so is a texture that's unwanted" {
+  expect fault_in(atlas_of(two_aisles.replace("Jam", ""))) == :wrong_texture("Aisle 2")
+  expect fault_in(atlas_of(two_aisles), two_aisles.replace("Jam", each("", "Tea")))
+    == :wrong_texture("Aisle 2")
+}
+
+test "a piece of a fixture that has lost its texture is caught" {
+  var made = atlas_of(two_sheets())
+  made.drawing.sheets[each(0, 1)].strokes.retain(stroke => stroke.ink is not :texture_dot)
+  expect fault_in(made, two_sheets()) == :wrong_texture("Fish")
+}
+
+test "texture on the open floor is caught" {
+  var made = atlas_of(two_aisles)
+  (x, y) = (made.drawing.floors[0].x.high - 200, made.drawing.floors[0].y.middle())
+  made.drawing.sheets[0].strokes.push(Stroke.between(:texture_dot, x, y, x, y))
+  expect fault_in(made) == :texture_astray("Map, Shop")
 }
