@@ -1,6 +1,7 @@
 // Holds the finished sheets up against the store's list. It looks only at the marks, so it doesn't
 // depend on how the shapes were lined up, stretched or cut.
 import ./braille { Cell, Code }
+import ./doorways
 import ./feel
 import ./geometry { Axis, Point, Rect, Span }
 import ./key_reader { Reading }
@@ -9,7 +10,7 @@ import ./map { Drawing }
 import ./mosaic { Mosaic, Tile, is_closed }
 import ./sheet { Ink, Sheet, Stroke, Writing, printable }
 import ./spacing { find_crowding }
-import ./store { Store }
+import ./store { Side, Store }
 import ./textures { Texture }
 
 pub type Fault =
@@ -19,6 +20,7 @@ pub type Fault =
   | misspelled(text: Text)
   | wrong_entry(place: Text)
   | not_drawn(place: Text)
+  | wrong_doors(wall: Side)
   | label_astray(place: Text)
   | texture_astray(sheet: Text)
   | wrong_texture(place: Text)
@@ -49,15 +51,21 @@ pub fn find_fault(
   if not labels_agree(labels, drawing.sheets, key) { return :wrong_labels }
 
   mosaic = Mosaic.new(drawing, store.places.size)
+  var drawn = Map<Size, Rect>()
   for at, place in store.places {
-    if not place.kind.is_door and not is_closed(mosaic.outlines[at]) {
-      return :not_drawn(place.name)
-    }
+    if place.kind.is_door { continue }
+    if not is_closed(mosaic.outlines[at]) { return :not_drawn(place.name) }
+    drawn[at] = Rect.around(mosaic.outlines[at])
+  }
+
+  for side in Side.all {
+    doors = doorways.find_in(side, store, labels, mosaic) else return :wrong_doors(side)
+    for at, opening in doors { drawn[at] = opening }
   }
 
   entries = key_reader.read_entries(key, gap)
-  order_fault(store, mosaic, :x)
-    else order_fault(store, mosaic, :y)
+  order_fault(store, drawn, :x)
+    else order_fault(store, drawn, :y)
     else label_fault(store, labels, drawing, mosaic)
     else entry_fault(store, labels, entries)
     else texture_fault(store, drawing, mosaic, entries)
@@ -204,13 +212,12 @@ fn likeness_fault(store: Store, felt: [Texture?]) -> Fault? {
 }
 
 // Whatever is wholly to the left of something in the store, or in front of it, is so on the map.
-fn order_fault(store: Store, mosaic: Mosaic, axis: Axis) -> Fault? {
-  var extents = List<Extent>()
-  for at, place in store.places {
-    if place.kind.is_door { continue }
-    drawn = Rect.around(mosaic.outlines[at]).along(axis)
-    extents.push(Extent { place: at, real: place.region.bounds().along(axis), drawn })
-  }
+fn order_fault(store: Store, drawn: Map<Size, Rect>, axis: Axis) -> Fault? {
+  extents = drawn.map((place, bounds) => Extent {
+    place,
+    real: store.places[place].region.bounds().along(axis),
+    drawn: bounds.along(axis),
+  })
 
   for a in extents {
     for b in extents {

@@ -163,3 +163,54 @@ test "texture on the open floor is caught" {
   made.drawing.sheets[0].strokes.push(Stroke.between(:texture_dot, x, y, x, y))
   expect fault_in(made) == :texture_astray("Map, Shop")
 }
+
+const doors = """
+  entrance,Way in,,2,0,2,0,
+  exit,Way out,,4,0,2,0,
+  door,Store room,,12,0,1,0,
+  aisle,Tea,,8,2,1,5,
+  """
+
+test "a door that's walled up is caught, and so is a break that's no door" {
+  var made = atlas_of(doors)
+  expect fault_in(made, doors) is none
+
+  floor = made.drawing.floors[0]
+  edit strokes = made.drawing.sheets[0].strokes
+  (left, right, front) = (floor.x.low, floor.x.high, floor.y.high)
+  if each(true, false) {
+    // The arrows go too, since a wall would crowd them.
+    strokes.retain(stroke => stroke.ink != :arrow)
+    strokes.push(Stroke.between(:wall, left, front, right, front))
+    expect fault_in(made, doors.replace("entrance", "door").replace("exit", "door"))
+      == :wrong_doors(:front)
+  } else {
+    strokes[0].path.from.y += 100
+    expect fault_in(made, doors) == :wrong_doors(:left)
+  }
+}
+
+test "a door that's drawn in the wrong place, or as the wrong kind, is caught" {
+  (listed, drawn) = each(
+    ("Way out,,4,", "Way out,,4.5,"),  // apart from its neighbour
+    ("Way out,,4,", "Way out,,10,"),   // in another's break
+    ("room,,12,", "room,,19,"),        // at the corner
+    ("room,,12,0", "room,,12,10"),     // in the back wall
+    ("entrance,", "exit,"),
+    ("exit,", "door,"),
+    ("door,", "entrance,"),
+  )
+  expect fault_in(atlas_of(doors.replace(listed, drawn)), doors) == :wrong_doors(:front)
+}
+
+test "doors that have changed places with each other, or with an aisle, are caught" {
+  expect fault_in(atlas_of(doors.replace("Way in,,2,", "Way in,,6,")), doors)
+    == :out_of_order("Way in", "Way out")
+  expect fault_in(atlas_of(doors.replace("room,,12,", "room,,8.5,")), doors)
+    == :out_of_order("Tea", "Store room")
+}
+
+test "a store that's open on every side passes" {
+  rows = "entrance,A,,0,0,20,0,\nexit,B,,0,10,20,0,\ndoor,C,,0,0,0,10,\nexit,D,,20,0,0,10,\n{two_sheets()}"
+  expect fault_in(atlas_of(rows), rows) is none
+}

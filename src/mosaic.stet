@@ -1,12 +1,17 @@
 // The map as one picture, as if its sheets had their margins trimmed and were pushed together. As
 // in the store, x runs to the right and y runs to the back, but the lengths are the paper's.
-import ./geometry { Point, Rect }
+import ./braille { Cell }
+import ./geometry { Point, Rect, Segment }
 import ./map { Drawing }
+import ./sheet { Sheet }
 
 pub data Mosaic {
   floor: Rect,
   tiles: List<Tile>,           // one for each sheet
   outlines: List<List<Rect>>,  // the sides of each place, which are in pieces where it's cut
+  walls: List<Rect> = [],
+  arrows: List<Segment> = [],
+  labels: Map<List<Cell>, List<Rect>> = Map(),
 }
 
 // The part of the floor that one sheet shows: where it is in the mosaic, and where on its page.
@@ -14,16 +19,28 @@ pub data Tile { floor: Rect, on_page: Rect }
 
 pub fn Mosaic.new(drawing: Drawing, place_count: Size) -> Mosaic {
   tiles = tiles_of(drawing)
-  var outlines = List.filled(place_count, List<Rect>())
-  for at, sheet in drawing.sheets {
-    for stroke in sheet.strokes {
-      if stroke.ink is :outline(place) {
-        outlines[place].push(tiles[at].locate(stroke.path.bounds()))
-      }
+  floor = Rect.around(tiles.map(tile => tile.floor))
+  var mosaic = Mosaic { floor, tiles, outlines: List.filled(place_count, List<Rect>()) }
+  for at, sheet in drawing.sheets { mosaic.add(sheet, mosaic.tiles[at]) }
+  mosaic
+}
+
+fn Mosaic.add(edit self, sheet: Sheet, tile: Tile) {
+  for stroke in sheet.strokes {
+    path = Segment { from: tile.point_at(stroke.path.from), to: tile.point_at(stroke.path.to) }
+    match stroke.ink {
+      :outline(place) => @outlines[place].push(path.bounds())
+      :wall => @walls.push(path.bounds())
+      :arrow => @arrows.push(path)
+      :texture_line | :texture_dot => {}  // There are too many to copy.
     }
   }
 
-  Mosaic { floor: Rect.around(tiles.map(tile => tile.floor)), tiles, outlines }
+  for line in sheet.writing {
+    if line.is_label {
+      @labels.get_or_insert(line.cells, []).push(tile.locate(line.bounds()))
+    }
+  }
 }
 
 // The sheets are in reading order, so those in front of a sheet come after it.
@@ -40,14 +57,14 @@ fn tiles_of(drawing: Drawing) -> List<Tile> {
   })
 }
 
-// Where a mark on this tile's page is in the mosaic.
-pub fn Tile.locate(self, mark: Rect) -> Rect {
-  Rect.at(
-    @floor.x.low + mark.x.low - @on_page.x.low,
-    @floor.y.low + @on_page.y.high - mark.y.high,
-    mark.x.length(),
-    mark.y.length(),
-  )
+// Where a point on this tile's page is in the mosaic.
+fn Tile.point_at(self, point: Point) -> Point {
+  Point { x: @floor.x.low + point.x - @on_page.x.low, y: @floor.y.low + @on_page.y.high - point.y }
+}
+
+fn Tile.locate(self, mark: Rect) -> Rect {
+  corner = @point_at(Point { x: mark.x.low, y: mark.y.high })
+  Rect.at(corner.x, corner.y, mark.x.length(), mark.y.length())
 }
 
 // Whether a finger that follows the sides never comes to a loose end, even where it changes sheets.
