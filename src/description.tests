@@ -122,7 +122,7 @@ fn TiledFloor.new(seed: Int) -> TiledFloor {
 fn TiledFloor.store(self) -> Store {
   places = List.filled_by(@aisles.size, at => {
     boxes = @aisles[at].map(tile => Rect.at(tile.x * 1000, tile.y * 1000, 1000, 1000))
-    Place { kind: :aisle, name: "{at}", department: none, region: Region.of(boxes) }
+    Place { kind: :aisle, name: "{at}", department: none, sides: [], region: Region.of(boxes) }
   })
 
   floor = Rect.at(0, 0, tiles_across * 1000, tiles_across * 1000)

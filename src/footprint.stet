@@ -10,8 +10,8 @@ const greatest_growth = 1000
 
 pub type Footprint {
   pub readonly region: Region,
-  sides: List<Segment>,   // the true outline
-  slants: List<Segment>,  // from end to end of each stretch that was squared off
+  pub readonly sides: List<Segment>,  // the true outline
+  slants: List<Segment>,              // from end to end of each stretch that was squared off
 }
 
 // For a box, a wall or a doorway.

@@ -1,4 +1,5 @@
 import random
+import ./samples { star }
 
 // The corners are in tenths of a metre.
 fn shape(corners: [(Int, Int)]) -> Footprint {
@@ -147,8 +148,5 @@ test "squaring off covers all of a shape, and no floor that's a metre from it" (
     4,
   )
 
-  // Corners in order around a middle make bays, spikes and curves.
-  var corners = List.filled_by(rng.between(3, 10), _ => (rng.below(30), rng.below(30)))
-  corners.sort_by(((x, y)) => (F64(y) - 14.5).atan2(F64(x) - 14.5))
-  expect_close_cover(corners, 30, 1)
+  expect_close_cover(star(edit rng, 29), 30, 1)
 }

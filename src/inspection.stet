@@ -10,8 +10,9 @@ import ./map { Drawing }
 import ./mosaic { Mosaic, Tile, is_closed }
 import ./sheet { Ink, Sheet, Stroke, Writing, printable }
 import ./spacing { find_crowding }
-import ./store { Side, Store }
+import ./store { Side, Store, wall_holding }
 import ./textures { Texture }
+import ./ways
 
 pub type Fault =
   | off_the_page(sheet: Text)
@@ -20,6 +21,8 @@ pub type Fault =
   | misspelled(text: Text)
   | wrong_entry(place: Text)
   | not_drawn(place: Text)
+  | wall_astray
+  | closed_way(first: Text, second: Text)
   | wrong_doors(wall: Side)
   | label_astray(place: Text)
   | texture_astray(sheet: Text)
@@ -38,7 +41,7 @@ pub fn find_fault(
   for sheets in [drawing.sheets[..], key] {
     for sheet in sheets {
       if not is_printable(sheet) { return :off_the_page(sheet.title) }
-      if find_crowding(sheet, gap, (a, b) => may_join(store, a, b)) is some(at) {
+      if find_crowding(sheet, gap, (a, b) => may_join(a, b)) is some(at) {
         return :crowded(sheet.title, at)
       }
 
@@ -58,6 +61,11 @@ pub fn find_fault(
     drawn[at] = Rect.around(mosaic.outlines[at])
   }
 
+  if not mosaic.walls.all(wall => wall_holding(mosaic.floor, wall) is not none) {
+    return :wall_astray
+  }
+
+  if ways.find_closed(store, mosaic) is some((first, second)) { return :closed_way(first, second) }
   for side in Side.all {
     doors = doorways.find_in(side, store, labels, mosaic) else return :wrong_doors(side)
     for at, opening in doors { drawn[at] = opening }
@@ -83,16 +91,9 @@ fn is_misspelled(line: Writing, code: Code) -> Bool {
   cells != line.cells
 }
 
-// Things are joined on the paper only if they touch in the store. Anything else has to keep the
-// gap, which is what keeps a walkway open.
-fn may_join(store: Store, a: Ink, b: Ink) -> Bool {
-  match (a, b) {
-    (:outline(p), :outline(q)) => store.places[p].region.touches(store.places[q].region)
-    (:outline(p), :wall) | (:wall, :outline(p)) => {
-      store.places[p].region.parts.any(part => store.walls().any(wall => part.touches(wall)))
-    }
-    else => a == b
-  }
+// Walls and outlines may meet, and `ways` judges where. Any other mark keeps to its own kind.
+fn may_join(a: Ink, b: Ink) -> Bool {
+  a == b or a is :wall | :outline(_) and b is :wall | :outline(_)
 }
 
 // Every label is on the map and once in the key, and there are no others in either.

@@ -2,7 +2,7 @@ import ./atlas { Atlas }
 import ./key { Key }
 import ./key_sheets
 import ./legend { Legend }
-import ./samples { english, shop, strewn }
+import ./samples { english, jumbled, shop, strewn }
 import ./sheet { MinimumGap, Paper }
 
 const two_aisles = "aisle,Aisle 1,Tea,3,2,1,5,\naisle,Aisle 2,Jam,6,2,1,5,"
@@ -20,10 +20,18 @@ test "any store passes, on any paper" (seed: u32, paper: Paper, gap: MinimumGap)
     is none
 }
 
+test "a store of slanted shapes passes" (seed: u32, paper: Paper, gap: MinimumGap) {
+  store = jumbled(seed, 60)
+  made = Atlas.new(store, english(), paper, gap)
+  expect find_fault(store, made.legend.labels, made.drawing, made.key_sheets, english(), gap)
+    is none
+}
+
 test "a closed walkway is caught" {
   expect fault_in(atlas_of(two_aisles)) is none
-  expect fault_in(atlas_of(two_aisles.replace("6,2", "4,2"))) is some(:crowded(_, _))
-  expect fault_in(atlas_of(two_aisles.replace("3,2", "0,2"))) is some(:crowded(_, _))
+  expect fault_in(atlas_of(two_aisles.replace("6,2", "4,2"))) == :closed_way("Aisle 1", "Aisle 2")
+  expect fault_in(atlas_of(two_aisles.replace("3,2", "0,2")))
+    == :closed_way("the left wall", "Aisle 1")
 }
 
 test "aisles that have changed places are caught" {
@@ -213,4 +221,47 @@ test "doors that have changed places with each other, or with an aisle, are caug
 test "a store that's open on every side passes" {
   rows = "entrance,A,,0,0,20,0,\nexit,B,,0,10,20,0,\ndoor,C,,0,0,0,10,\nexit,D,,20,0,0,10,\n{two_sheets()}"
   expect fault_in(atlas_of(rows), rows) is none
+}
+
+test "a fixture that touches one wall can't close the way along another" {
+  rows = "aisle,Tea,,1,5,1,5,"
+  expect fault_in(atlas_of("aisle,Tea,,0,5,1,5,"), rows) == :closed_way("the left wall", "Tea")
+}
+
+test "fixtures that touch in one place can't close the way between them in another" {
+  hook = "counter,Deli,,,,,,1 1; 8 1; 8 2; 2 2; 2 6; 5 6; 5 7; 1 7\n"
+  made = atlas_of(hook + "aisle,Tea,,5,2,1,5,")
+  expect fault_in(made, hook + "aisle,Tea,,6,2,1,5,") == :closed_way("Deli", "Tea")
+}
+
+test "a wall across the floor is caught" {
+  var made = atlas_of(two_aisles)
+  floor = made.drawing.floors[0]
+  x = floor.x.high - 200
+  made.drawing.sheets[0].strokes.push(Stroke.between(:wall, x, floor.y.low, x, floor.y.high))
+  expect fault_in(made) == :wall_astray
+}
+
+// As if the list's reader had squared off the first fixture in `rows` from these corners.
+fn fault_in_squaring(corners: Str, rows: Str) -> Fault? {
+  var store = shop(rows)
+  store.places[0].sides = shop("counter,Real,,,,,,{corners}").places[0].sides
+  store.places[0].is_squared_off = true
+  made = atlas_of(rows)
+  find_fault(store, made.legend.labels, made.drawing, made.key_sheets, english(), 30)
+}
+
+test "a walkway that squaring off closed is caught" {
+  (diamond, square) = ("2 1; 3 2; 2 3; 1 2", "counter,Fruit,,1,1,2,2,\n")
+  expect fault_in_squaring(diamond, square + "aisle,Tea,,3,2,1,4,") is none
+  expect fault_in_squaring(diamond, square + "aisle,Tea,,3,3,1,4,") == :closed_way("Fruit", "Tea")
+}
+
+test "a yard that squaring off sealed is caught" {
+  ring = "counter,Ring,,,,,,2 2; 4 2; 5 3; 3 3; 3 8; 9 8; 9 3; 6.1 3; 5.1 2; 10 2; 10 9; 2 9"
+  expect fault_in(atlas_of(ring), ring) is none
+
+  // The same ring with a slit of 10 cm, which is smoothed away.
+  sealed = "counter,Ring,,,,,,2 2; 5 2; 5 3; 3 3; 3 8; 9 8; 9 3; 5.1 3; 5.1 2; 10 2; 10 9; 2 9"
+  expect fault_in(atlas_of(sealed), ring) == :closed_way("Ring", "Ring")
 }

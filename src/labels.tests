@@ -5,7 +5,7 @@ import ./store { Kind }
 
 fn labels_for(kind: Kind, names: [Text]) -> List<Text> {
   region = Region.of([Rect.at(0, 0, 1, 1)])
-  places = names.map(name => Place { kind, name, department: none, region })
+  places = names.map(name => Place { kind, name, department: none, sides: [], region })
   assign(places, english()).map(label => label.text)
 }
 

@@ -90,6 +90,7 @@ fn add_place(edit store: Store, edit footprints: List<Footprint>, row: Row) {
     kind,
     name,
     department,
+    sides: footprint.sides,
     region: footprint.region,
     is_squared_off: footprint.is_squared_off(),
   }

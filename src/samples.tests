@@ -27,9 +27,51 @@ pub fn shop(rows: Str) -> Store {
 pub fn strewn(seed: Int, attempts: Int) -> Store {
   var rng = random.new(seed)
   (width, depth) = (rng.between(4, 16) * 100, rng.between(4, 16) * 100)
+  with_rows_that_fit(
+    width,
+    depth,
+    List.filled_by(attempts, number => random_row(edit rng, number, width, depth)),
+  )
+}
+
+// A cramped store of spiky and slanted shapes, on a grid that's often fine enough for its edges to
+// be lined up.
+pub fn jumbled(seed: Int, attempts: Int) -> Store {
+  var rng = random.new(seed)
+  (step, size) = ([5, 10, 15, 25, 40][rng.below(5)], rng.between(6, 20))
+  rows = List.filled_by(attempts, number => {
+    (x, y, reach) = (rng.below(size), rng.below(size), rng.between(1, 8))
+    (along, length) = (metres(x * step), metres(reach * step))
+    wall = metres(rng.below(2) * size * step)
+    door = "{["entrance", "exit", "door"][rng.below(3)]},Door {number},"
+    fixture = "counter,Counter {number},Department {rng.below(9)}"
+    match rng.below(12) {
+      0 => "{door},{along},{wall},{length},0,"
+      1 => "{door},{wall},{along},0,{length},"
+      2 | 3 => "{fixture},{along},{metres(y * step)},{length},{metres(rng.between(1, 3) * step)},"
+      else => {
+        corners =
+          star(edit rng, reach).map(((a, b)) => "{metres((x + a) * step)} {metres((y + b) * step)}")
+        "{fixture},,,,,{corners.join(";")}"
+      }
+    }
+  })
+
+  with_rows_that_fit(size * step, size * step, rows)
+}
+
+// Corners in order around a middle, which make bays, spikes and curves. Each number is in
+// 0..=reach.
+pub fn star(edit rng: random.Rng, reach: Int) -> List<(Int, Int)> {
+  corners = List.filled_by(rng.between(3, 10), _ => (rng.between(0, reach), rng.between(0, reach)))
+  middle = F64(reach) / 2.0 + 0.1
+  corners.sorted_by(((x, y)) => (F64(y) - middle).atan2(F64(x) - middle))
+}
+
+fn with_rows_that_fit(width: Int, depth: Int, rows: [Text]) -> Store {
   var text = "{heading}\nstore,Shop,,0,0,{metres(width)},{metres(depth)},\n"
-  for number in 0..attempts {
-    longer = "{text}{random_row(edit rng, number, width, depth)}\n"
+  for row in rows {
+    longer = "{text}{row}\n"
     _ = listing.read_store(longer) catch _ { continue }  // It overlaps something, or sticks out.
     text = longer
   }

@@ -1,6 +1,6 @@
 // The store, as its list describes it. Lengths are in millimetres. Seen from outside the front
 // wall, x runs to the right from the left wall, and y runs from the front wall to the back.
-import ./geometry { Axis, Rect, Span }
+import ./geometry { Axis, Rect, Segment, Span }
 import ./region { Region }
 
 // A shopper is taken to need this much room to walk between two things.
@@ -32,7 +32,8 @@ pub fn Side.of(self, rect: Rect) -> Rect {
 pub data Place {
   kind: Kind,
   name: Text,
-  department: Size?,  // a position in the store's departments
+  department: Size?,     // a position in the store's departments
+  sides: List<Segment>,  // its outline as it was listed, which simplifying leaves alone
   region: Region,
   is_squared_off: Bool = false,  // its real sides are curved or slanted
 }

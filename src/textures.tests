@@ -7,6 +7,7 @@ fn patchwork(columns: Int, departments: [Size]) -> Store {
     kind: :counter,
     name: "Counter",
     department: departments[at],
+    sides: [],
     region: Region.of([Rect.at(at % columns, at / columns, 1, 1)]),
   })
 
