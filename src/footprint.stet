@@ -33,11 +33,11 @@ pub fn Footprint.of_corners(corners: [Point]) -> Footprint {
     fail Problem { message: "the corners have to go once around a shape, without crossing" }
   }
 
-  stretches = slanted_stretches(sides)
-  slants = stretches.map(stretch => end_to_end(stretch))
+  stretches = stretches_of(sides)
+  slants = stretches.map(stretch => end_to_end(stretch)).filter(slant => is_slanted(slant))
   region = cover(sides, slants)
   is_shape_on_left = is_anticlockwise(sides)
-  if stretches.any(stretch => grows_too_far(stretch, is_shape_on_left)) {
+  if stretches.any(stretch => grows_too_far(stretch, stretches, is_shape_on_left)) {
     fail Problem {
       message: "a slanted or curved side is too long to square off, so list it as a box or in steps",
     }
@@ -89,8 +89,8 @@ fn heading(side: Segment) -> (Int, Int) {
 
 fn is_slanted(side: Segment) -> Bool { side.from.x != side.to.x and side.from.y != side.to.y }
 
-// Groups the slanted sides that follow each other and head the same way, as a quarter circle's do.
-fn slanted_stretches(sides: [Segment]) -> List<List<Segment>> {
+// Groups the sides that follow each other and head the same way, as a quarter circle's do.
+fn stretches_of(sides: [Segment]) -> List<List<Segment>> {
   var stretches = List<List<Segment>>()
   for side in sides {
     if edit stretches.last() is some(last) and heading(last[0]) == heading(side) {
@@ -106,7 +106,7 @@ fn slanted_stretches(sides: [Segment]) -> List<List<Segment>> {
     stretches[stretches.size - 1].append(first)
   }
 
-  stretches.filter(stretch => is_slanted(stretch[0]))
+  stretches
 }
 
 fn end_to_end(stretch: [Segment]) -> Segment {
@@ -146,15 +146,24 @@ fn encloses(sides: [Segment], point: Point) -> Bool {
 
 fn is_anticlockwise(sides: [Segment]) -> Bool { sides.sum(side => side.side_of(sides[0].from)) > 0 }
 
-// The box's outer corner is measured from this stretch alone. It may well land in another part of
-// the shape, but then the box has filled in a lane between the two.
-fn grows_too_far(stretch: [Segment], is_shape_on_left: Bool) -> Bool {
+// It isn't enough for the box's corners to be in the shape or near it. One may have landed in
+// another arm, and then the box has filled in the lane between the two.
+fn grows_too_far(stretch: [Segment], stretches: [List<Segment>], is_shape_on_left: Bool) -> Bool {
   slant = end_to_end(stretch)
-  corners = [Point { x: slant.from.x, y: slant.to.y }, Point { x: slant.to.x, y: slant.from.y }]
-  corners.any(corner => {
-    is_outer = (slant.side_of(corner) > 0) != is_shape_on_left
-    is_outer and not stretch.any(side => side.is_near(corner, greatest_growth))
+  if not is_slanted(slant) { return false }
+  (a, b) = (Point { x: slant.from.x, y: slant.to.y }, Point { x: slant.to.x, y: slant.from.y })
+  (inner, outer) = if (slant.side_of(a) > 0) == is_shape_on_left { (a, b) } else { (b, a) }
+  if not is_near(stretch, outer) { return true }
+
+  // The inner half of the box only covers floor if another stretch runs through it.
+  not is_near(stretch, inner) and stretches.any(other => {
+    runs_through = other != stretch and other.any(side => side.bounds().overlaps(slant.bounds()))
+    runs_through and not is_near(other, inner)
   })
+}
+
+fn is_near(stretch: [Segment], corner: Point) -> Bool {
+  stretch.any(side => side.is_near(corner, greatest_growth))
 }
 
 // False if the outline touches itself, or has a second loop around a hole.

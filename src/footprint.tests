@@ -150,3 +150,37 @@ test "squaring off covers all of a shape, and no floor that's a metre from it" (
 
   expect_close_cover(star(edit rng, 29), 30, 1)
 }
+
+test "the box around a bent side doesn't fill in the floor behind the shape" {
+  // Its inner corner is out on the floor, or lands in the far arm of a U that's a little askew.
+  wedge: List<(Int, Int)> = [(12, 8), (12, 7), (21, 0), (27, 0), (22, 19), (2, 25), (2, 21)]
+  u_shape: List<(Int, Int)> = [
+    (0, 0),
+    (24, 1),
+    (25, 80),
+    (20, 80),
+    (20, 5),
+    (5, 5),
+    (5, 80),
+    (0, 80),
+  ]
+  expect shape(each(wedge, u_shape)) fails Problem {
+    message: "a slanted or curved side is too long to square off, so list it as a box or in steps",
+  }
+}
+
+test "a large round table, a tilted oval and a small curved desk all become boxes" {
+  expect shape(round.map(((x, y)) => (2 * x, 2 * y))).region.parts == [box(0, 0, 40, 40)]
+  expect shape([(0, 4), (4, 0), (16, 4), (24, 16), (20, 20), (8, 16)]).region.parts
+    == [box(0, 0, 24, 20)]
+  expect shape([(9, 0), (15, 0), (11, 11), (0, 15), (0, 9), (7, 7)]).region.parts
+    == [box(0, 0, 15, 15)]
+}
+
+test "squaring off a U that's a little askew covers no floor that's a metre from it" (seed: u32) {
+  var rng = random.new(seed)
+  (width, depth, arm) = (rng.between(16, 50), rng.between(10, 50), rng.between(3, 7))
+  xs = [0, width, width, width - arm, width - arm, arm, arm, 0]
+  ys = [0, 0, depth, depth, arm, arm, depth, depth]
+  expect_close_cover(List.filled_by(8, at => (xs[at] + rng.below(3), ys[at] + rng.below(3))), 54, 2)
+}
