@@ -1,6 +1,5 @@
-import random
-import ./region { Region }
 import ./samples { english, shop }
+import ./tiles { Tile, TiledFloor, tiles_across }
 
 fn described(rows: Str) -> Text {
   store = shop(rows)
@@ -85,50 +84,6 @@ test "aisles that share a name are still counted one by one" {
     == List.filled(2, "From left to right, you pass Tea, then Tea.")
 }
 
-// A square floor of tiles, with aisles of any shape. The tests read the rows off its tiles, so they
-// share no geometry with the code.
-type TiledFloor { aisles: List<List<Tile>> }
-
-data Tile { x: Int, y: Int }
-
-const tiles_across = 10
-
-// Each aisle wanders in a few straight legs, which makes boxes, Ls, Us, steps and hooks.
-fn TiledFloor.new(seed: Int) -> TiledFloor {
-  var rng = random.new(seed), aisles = List<List<Tile>>()
-  for _ in 0..rng.between(2, 16) {
-    var tile = Tile { x: rng.below(tiles_across), y: rng.below(tiles_across) }
-    if aisles.any(other => other.has(tile)) { continue }
-
-    var tiles: List<Tile> = [tile]
-    for _ in 0..rng.between(1, 5) {
-      (across, along) = [(1, 0), (-1, 0), (0, 1), (0, -1)][rng.below(4)]
-      for _ in 0..rng.between(1, 6) {
-        next = Tile { x: tile.x + across, y: tile.y + along }
-        is_inside = 0 <= next.x < tiles_across and 0 <= next.y < tiles_across
-        if not is_inside or aisles.any(other => other.has(next)) { break }
-        tiles.push_unique(next)
-        tile = next
-      }
-    }
-
-    aisles.push(tiles)
-  }
-
-  TiledFloor { aisles }
-}
-
-// An aisle's name is its position in the list.
-fn TiledFloor.store(self) -> Store {
-  places = List.filled_by(@aisles.size, at => {
-    boxes = @aisles[at].map(tile => Rect.at(tile.x * 1000, tile.y * 1000, 1000, 1000))
-    Place { kind: :aisle, name: "{at}", department: none, sides: [], region: Region.of(boxes) }
-  })
-
-  floor = Rect.at(0, 0, tiles_across * 1000, tiles_across * 1000)
-  Store { name: "Shop", floor, departments: [], places }
-}
-
 type Direction = left_to_right | front_to_back
 
 fn Direction.opening(self) -> Text { "From {@name.replace("_", " ")}, you pass " }
@@ -139,13 +94,13 @@ fn direction_for(aisle: [Tile]) -> Direction {
 }
 
 // The aisles that you'd pass on each line of tiles, from the front or the leftmost line.
-fn TiledFloor.walks(self, direction: Direction) -> List<List<Text>> {
+fn walks(floor: TiledFloor, direction: Direction) -> List<List<Text>> {
   List.filled_by(tiles_across, line => {
     var passed = List<Text>()
     for step in 0..tiles_across {
       (x, y) = if direction is :left_to_right { (step, line) } else { (line, step) }
-      at = @aisles.find_where(aisle => aisle.has(Tile { x, y })) else continue
-      if direction_for(@aisles[at]) == direction { passed.push_unique("{at}") }
+      at = floor.aisles.find_where(aisle => aisle.has(Tile { x, y })) else continue
+      if direction_for(floor.aisles[at]) == direction { passed.push_unique("{at}") }
     }
 
     passed
@@ -163,7 +118,7 @@ test "every sentence can be walked along one straight line" (seed: Int) {
   floor = TiledFloor.new(seed)
   for sentence in aisle_orders(floor.store()) {
     expect Direction.all.any(direction => {
-      names_in(sentence, direction) is some(names) and floor.walks(direction).has(names)
+      names_in(sentence, direction) is some(names) and walks(floor, direction).has(names)
     })
   }
 }
@@ -173,7 +128,7 @@ test "aisles that stand side by side share a sentence" (seed: Int) {
   sentences = aisle_orders(floor.store())
   for direction in Direction.all {
     rows = sentences.filter_map(sentence => names_in(sentence, direction))
-    for walk in floor.walks(direction) {
+    for walk in walks(floor, direction) {
       for at, name in walk {
         for other in walk[..at] { expect rows.any(row => row.has(name) and row.has(other)) }
       }
@@ -185,7 +140,7 @@ test "each row has a sentence, unless it's all in a longer or an earlier one" (s
   floor = TiledFloor.new(seed)
   var expected = List<Text>()
   for direction in Direction.all {
-    rows = floor.walks(direction)
+    rows = walks(floor, direction)
     for at, row in rows {
       is_in_longer = rows.any(other => other.size > row.size and is_all_in(row, other))
       is_in_earlier = rows[..at].any(other => is_all_in(row, other))
@@ -196,4 +151,100 @@ test "each row has a sentence, unless it's all in a longer or an earlier one" (s
   }
 
   expect aisle_orders(floor.store()) == expected
+}
+
+table Way | across: Int | along: Int | opening: Str {
+  left    | -1          | 0          | "On its left"
+  right   | 1           | 0          | "On its right"
+  front   | 0           | -1         | "In front"
+  back    | 0           | 1          | "Behind"
+}
+
+fn step(tile: Tile, way: Way) -> Tile { Tile { x: tile.x + way.across, y: tile.y + way.along } }
+
+// Slides a place's tiles along until any of them runs into something. Returns how many free tiles
+// they crossed, and the names of all that they ran into.
+fn first_met(floor: TiledFloor, at: Int, way: Way) -> (Int, Text) {
+  var tiles = floor.places()[at], crossed = 0
+  loop {
+    tiles = tiles.map(tile => step(tile, way))
+    others = tiles.filter_map(tile => floor.owner(tile)).filter(other => other != at)
+    var names = Set.of(others).keys().sorted().map(other => "{other}")
+    if not tiles.all(tile => tile.is_inside()) { names.insert(0, "the {way.name} wall") }
+    if names.pop() is some(last) {
+      return (crossed, if names.is_empty() { last } else { "{names.join(", ")} and {last}" })
+    }
+
+    crossed += 1
+  }
+}
+
+fn spoken(millimetres: Int) -> Text {
+  "{F64(millimetres) / 1000.0} {if millimetres == 1000 { "metre" } else { "metres" }}"
+}
+
+// How far the tiles start along one axis, and how far they reach from there, in words.
+fn measured(coordinates: [Int], size: Int) -> (Text, Text) {
+  (spoken((coordinates.min() else 0) * size), spoken(Set.of(coordinates).size * size))
+}
+
+fn paragraphs_about(floor: TiledFloor, size: Int) -> List<Text> {
+  store = floor.store(size)
+  legend = Legend.new(store, english())
+  text = describe(store, legend, map.draw(store, legend, english(), :a3, 20), :a3)
+  List.filled_by(store.places.size, at => {
+    [paragraph] = text.lines().filter(line => line.starts_with("{at} has the label"))
+      else panic("each place is described once")
+    "{paragraph}"
+  })
+}
+
+// Gaps of these many millimetres fall on both sides of a walkway's least width, and right on it.
+fn tile_size(seed: u32) -> Int { [50, 200, 590, 600, 1000, 1250][seed % 6] }
+
+test "an aisle's distances and neighbours are those found tile by tile" (seed: u32) {
+  (floor, size) = (TiledFloor.new(seed), tile_size(seed))
+  paragraphs = paragraphs_about(floor, size)
+  for at, tiles in floor.aisles {
+    (xs, ys) = (tiles.map(tile => tile.x), tiles.map(tile => tile.y))
+    ((x, width), (y, depth)) = (measured(xs, size), measured(ys, size))
+    var expected = " It starts {x} from the left wall and {y} from the front, and is {width} wide and {depth} deep."
+    if tiles.size < Set.of(xs).size * Set.of(ys).size {
+      expected.add(" Its shape isn't a plain box, and those sizes are overall.")
+    }
+
+    for way in Way.all {
+      (crossed, names) = first_met(floor, at, way)
+      expected.add(match crossed * size {
+        0 => " {way.opening}, it touches {names}."
+        1..=599 => " {way.opening} is a gap of {spoken(crossed * size)}, too narrow to walk through, and then {names}."
+        else => " {way.opening} is a walkway of {spoken(crossed * size)}, and then {names}."
+      })
+    }
+
+    expect paragraphs[at].cut_text("It has no texture.").1 == expected
+  }
+}
+
+test "a door's position, and what's straight ahead of it, are those found tile by tile" (
+  seed: u32,
+) {
+  (floor, size) = (TiledFloor.new(seed), tile_size(seed))
+  paragraphs = paragraphs_about(floor, size)
+  for number, tiles in floor.doors {
+    inward = Way.all.first_where(way => step(tiles[0], way).is_inside()) else panic("it leads in")
+    (wall, corner, coordinates) = match inward {
+      :left => ("right", "front", tiles.map(tile => tile.y))
+      :right => ("left", "front", tiles.map(tile => tile.y))
+      :front => ("back", "left", tiles.map(tile => tile.x))
+      :back => ("front", "left", tiles.map(tile => tile.x))
+    }
+
+    (start, width) = measured(coordinates, size)
+    at = floor.aisles.size + number
+    (crossed, names) = first_met(floor, at, inward)
+    expect paragraphs[at].cut_text(". It's in the ").1
+      == "{wall} wall, {start} from the {corner} wall, and is {width} wide."
+        + " Going straight in, you reach {names} after {spoken(crossed * size)}."
+  }
 }
