@@ -3,6 +3,7 @@
 import ./geometry { Axis, Rect }
 import ./legend { Legend }
 import ./map { Drawing }
+import ./region { Region }
 import ./rows { rows_along }
 import ./sheet { Paper }
 import ./store { Kind, Place, Side, Store, narrowest_walkway }
@@ -142,16 +143,43 @@ data Nearest { distance: Int, names: List<Text> }
 
 // What you'd meet first if you went straight out from this side of a place.
 fn nearest(store: Store, at: Size, side: Side) -> Nearest {
+  // Nothing stands in the stretch that's said to be free, and all that's at its end is named.
+  claim every other in 0..store.places.size {
+    every ours in store.places[at].region.parts {
+      every theirs in store.places[other].region.parts {
+        if other != at and floor_between(ours, theirs, side) is some(distance) {
+          result.distance <= distance
+            and (result.distance < distance or result.names.has(store.places[other].name))
+        }
+      }
+    }
+  }
+
+  // Nor does it reach through the wall.
+  claim every ours in store.places[at].region.parts {
+    result.distance <= floor_to_wall(ours, store.floor, side)
+  }
+
+  // Something is named, and all that's named is just that far away.
+  claim not result.names.is_empty()
+  claim every name in result.names {
+    region = store.places[at].region
+    name == wall_name(side) and is_wall_at(result.distance, region, store.floor, side)
+      or any other in 0..store.places.size {
+        other != at
+          and store.places[other].name == name
+          and is_region_at(result.distance, region, store.places[other].region, side)
+      }
+  }
+
   ours = store.places[at].region
   to_wall =
     distance_to(ours.bounds(), side.of(store.floor), side) else panic("a place is in the store")
-  var found = Nearest { distance: to_wall, names: ["the {side.name} wall"] }
+  var found = Nearest { distance: to_wall, names: [wall_name(side)] }
+  prove is_wall_at(to_wall, ours, store.floor, side)
   for other_at, other in store.places {
     if other_at == at { continue }
-    distances = ours.parts.flat_map(
-      part => other.region.parts.filter_map(theirs => distance_to(part, theirs, side))
-    )
-    distance = distances.min() else continue
+    distance = least_distance(ours, other.region, side) else continue
     if distance < found.distance { found = Nearest { distance, names: [] } }
     if distance == found.distance { found.names.push(other.name) }
   }
@@ -159,9 +187,61 @@ fn nearest(store: Store, at: Size, side: Side) -> Nearest {
   found
 }
 
+fn wall_name(side: Side) -> Text { "the {side.name} wall" }
+
+fn least_distance(ours: Region, theirs: Region, side: Side) -> Size? {
+  claim if result is some(least) { is_region_at(least, ours, theirs, side) }
+  claim every from in ours.parts {
+    every to in theirs.parts {
+      if floor_between(from, to, side) is some(distance) {
+        result is some(least) and least <= distance
+      }
+    }
+  }
+
+  ours.parts.flat_map(from => theirs.parts.filter_map(to => distance_to(from, to, side))).min()
+}
+
 // Returns none unless `to` lies straight out from that side of `from`.
 fn distance_to(from: Rect, to: Rect, side: Side) -> Size? {
+  claim result == floor_between(from, to, side)
+
   if not from.along(side.axis.other()).overlaps(to.along(side.axis.other())) { return none }
   (ours, theirs) = (from.along(side.axis), to.along(side.axis))
-  Size.of(if side.is_high { theirs.low - ours.high } else { ours.low - theirs.high })
+  distance = if side.is_high { theirs.low - ours.high } else { ours.low - theirs.high }
+  if distance < 0 { none } else { Size(distance) }
+}
+
+// The length of floor that you'd cross, if you can go straight from one box to the other that way.
+spec fn floor_between(from: Rect, to: Rect, side: Side) -> Int? {
+  is_level = from.y.low < to.y.high and to.y.low < from.y.high
+  is_in_line = from.x.low < to.x.high and to.x.low < from.x.high
+  match side {
+    :left if is_level and to.x.high <= from.x.low => from.x.low - to.x.high
+    :right if is_level and from.x.high <= to.x.low => to.x.low - from.x.high
+    :front if is_in_line and to.y.high <= from.y.low => from.y.low - to.y.high
+    :back if is_in_line and from.y.high <= to.y.low => to.y.low - from.y.high
+    else => none
+  }
+}
+
+spec fn floor_to_wall(from: Rect, floor: Rect, side: Side) -> Int {
+  match side {
+    :left => from.x.low - floor.x.low
+    :right => floor.x.high - from.x.high
+    :front => from.y.low - floor.y.low
+    :back => floor.y.high - from.y.high
+  }
+}
+
+spec fn is_wall_at(distance: Int, ours: Region, floor: Rect, side: Side) -> Bool {
+  any part in ours.parts { floor_to_wall(part, floor, side) == distance }
+}
+
+spec fn is_region_at(distance: Int, ours: Region, theirs: Region, side: Side) -> Bool {
+  any from in ours.parts {
+    any to in theirs.parts {
+      floor_between(from, to, side) is some(length) and length == distance
+    }
+  }
 }

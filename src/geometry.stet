@@ -53,6 +53,13 @@ pub fn Rect.on(axis: Axis, along: Span, across: Span) -> Rect {
 pub fn Rect.around(rects: [Rect]) -> Rect {
   require not rects.is_empty()
 
+  // It holds them all, and is no larger than it has to be.
+  claim every rect in rects { result.holds(rect) }
+  claim any rect in rects { rect.x.low == result.x.low }
+  claim any rect in rects { rect.x.high == result.x.high }
+  claim any rect in rects { rect.y.low == result.y.low }
+  claim any rect in rects { rect.y.high == result.y.high }
+
   var bounds = rects[0]
   for rect in rects {
     bounds = Rect {
