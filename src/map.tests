@@ -1,7 +1,10 @@
+import ./geometry { edges_along }
 import ./listing
+import ./mosaic { Mosaic }
 import ./sheet { printable }
 import ./samples { english, shop, strewn }
 import ./spacing { find_crowding }
+import ./tiles { Tile, TiledFloor, tiles_across }
 
 fn drawn(store: Store, paper: Paper = :a4, gap: MinimumGap = 30) -> Drawing {
   draw(store, Legend.new(store, english()), english(), paper, gap)
@@ -103,5 +106,71 @@ test "a fixture in a department has some texture on every sheet that has its lab
         )
       }
     }
+  }
+}
+
+// The lines that you cross on your way from wall to wall. Each is the aisles that have a side
+// there, with -1 for the wall. A door is a gap in the wall, and so isn't crossed.
+type Crossing = List<List<Int>>
+
+fn crossings_in_store(floor: TiledFloor, axis: Axis) -> List<Crossing> {
+  List.filled_by(tiles_across, line => {
+    var crossed: Crossing = []
+    for step in 0..=tiles_across {
+      pair = [step - 1, step].map(at => if axis is :x {
+        Tile { x: at, y: line }
+      } else {
+        Tile { x: line, y: at }
+      })
+
+      var sides = pair.filter(tile => tile.is_inside()).filter_map(tile => floor.owner(tile))
+      if pair.any(tile => not tile.is_inside() and floor.owner(tile) is none) { sides.push(-1) }
+      if not sides.is_empty() and Set.of(sides).size == sides.size { crossed.push(sides.sorted()) }
+    }
+
+    crossed
+  })
+}
+
+// Each line that's crossed on the map at `line`, by how far along it is.
+fn lines_crossed(mosaic: Mosaic, axis: Axis, line: Int) -> List<(Int, List<Int>)> {
+  var crossed = Map<Int, List<Int>>()
+  for at, sides in [mosaic.walls] + mosaic.outlines {
+    for side in sides {
+      span = side.along(axis.other())
+      if span.low <= line < span.high {
+        crossed.get_or_insert(side.along(axis).low, []).push(at - 1)
+      }
+    }
+  }
+
+  crossed.map((position, owners) => (position, owners)).sorted()
+}
+
+// This covers what the inspection can't see: a dead end in one shape, or between two that touch.
+test "a finger crosses the lines that you would, and every lane between them is wide" (
+  seed: u32,
+  paper: Paper,
+  gap: MinimumGap,
+) {
+  floor = TiledFloor.new(seed)
+  store = floor.store(600)
+  mosaic = Mosaic.new(drawn(store, paper, gap), store.places.size)
+  for axis in Axis.all {
+    edges = edges_along(
+      mosaic.outlines.flat_map(sides => sides) + mosaic.walls + [mosaic.floor],
+      axis.other(),
+    )
+    var on_map = List<Crossing>()
+    for line in edges[..edges.size - 1] {
+      crossed = lines_crossed(mosaic, axis, line)
+      for at in 1..crossed.size { expect crossed[at].0 - crossed[at - 1].0 >= 2 * gap + 16 }
+      on_map.push(crossed.map(((_, owners)) => owners))
+    }
+
+    var in_store = crossings_in_store(floor, axis)
+    in_store.dedup()
+    on_map.dedup()
+    expect on_map == in_store
   }
 }
