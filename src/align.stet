@@ -10,7 +10,7 @@ pub const tolerance = 200
 // No gap between two places, or between a place and a wall, is closed, however narrow it is.
 pub fn simplified(store: Store) -> Store {
   owners = store.places.flat_map(place => kept_apart(place)) + store.walls().map(wall => [wall])
-  (across, along) = (Moves.new(owners, :x), Moves.new(owners, :y))
+  (across, along) = moves_for(owners)
 
   var simple = store
   simple.floor = moved(store.floor, across, along)
@@ -28,10 +28,42 @@ fn kept_apart(place: Place) -> List<List<Rect>> {
   if place.is_squared_off { place.region.parts.map(part => [part]) } else { [place.region.parts] }
 }
 
+// The moves from left to right, and from front to back.
+fn moves_for(owners: [List<Rect>]) -> (Moves, Moves) {
+  // The parts of different owners touch afterward just where they did before.
+  claim every at in 0..owners.size {
+    every other in 0..at {
+      every a in owners[at] {
+        every b in owners[other] {
+          moved(a, result.0, result.1).touches(moved(b, result.0, result.1)) == a.touches(b)
+        }
+      }
+    }
+  }
+
+  (Moves.new(owners, :x), Moves.new(owners, :y))
+}
+
 // Where each edge on one axis goes.
 type Moves { edges: List<Int>, targets: List<Int> }
+  claim @targets.size == @edges.size
+  claim every j in 0..@edges.size {
+    every i in 0..j { @edges[i] <= @edges[j] and @targets[i] <= @targets[j] }
+  }
 
 fn Moves.new(owners: [List<Rect>], axis: Axis) -> Moves {
+  claim every at in 0..owners.size {
+    every other in 0..at {
+      every a in owners[at] {
+        every b in owners[other] {
+          if a.gap_to(b) is some(gap) and gap.axis == axis {
+            result.target_of(gap.span.low) < result.target_of(gap.span.high)
+          }
+        }
+      }
+    }
+  }
+
   edges = edges_along(owners.flat_map(parts => parts), axis)
   Moves { edges, targets: line_up(edges, fragile_spans(owners, axis)) }
 }
@@ -51,20 +83,64 @@ fn moved(rect: Rect, across: Moves, along: Moves) -> Rect {
 // The thicknesses and the gaps that are small enough to vanish, and mustn't. A notch in one shape
 // isn't among them, and nor is a bump, since a bump's part runs right through the shape.
 fn fragile_spans(owners: [List<Rect>], axis: Axis) -> List<Span> {
-  var spans = Set<Span>()
-  for at, parts in owners {
-    for part in parts {
-      if 0 < part.along(axis).length() <= tolerance { spans.add(part.along(axis)) }
-      for others in owners[..at] {
-        for other in others {
-          gap = part.gap_to(other) else continue
-          if gap.axis == axis and gap.span.length() <= tolerance { spans.add(gap.span) }
+  claim every at in 0..owners.size {
+    every other in 0..at {
+      every a in owners[at] {
+        every b in owners[other] {
+          if a.gap_to(b) is some(gap) and gap.axis == axis and gap.span.length() <= tolerance {
+            result.has(gap.span)
+          }
         }
       }
     }
   }
 
+  var spans = Set<Span>()
+  for at, parts in owners {
+    invariant every done in 0..at {
+      every other in 0..done { has_cracks(spans, owners[done], owners[other], axis) }
+    }
+
+    spec before = spans
+    for part in parts {
+      invariant every span in before { spans.has(span) }
+
+      if 0 < part.along(axis).length() <= tolerance { spans.add(part.along(axis)) }
+    }
+
+    for other in 0..at {
+      invariant every span in before { spans.has(span) }
+      invariant every done in 0..other { has_cracks(spans, parts, owners[done], axis) }
+
+      add_cracks(edit spans, parts, owners[other], axis)
+    }
+  }
+
   spans.keys()
+}
+
+fn add_cracks(edit spans: Set<Span>, ours: [Rect], theirs: [Rect], axis: Axis) {
+  claim has_cracks(spans, ours, theirs, axis)
+  claim every span in old spans { spans.has(span) }
+
+  for part in ours {
+    for other in theirs {
+      gap = part.gap_to(other) else continue
+      if gap.axis == axis and gap.span.length() <= tolerance { spans.add(gap.span) }
+    }
+  }
+}
+
+spec fn has_cracks(spans: Set<Span>, ours: [Rect], theirs: [Rect], axis: Axis) -> Bool {
+  every a in ours {
+    every b in theirs {
+      if a.gap_to(b) is some(gap)
+          and gap.axis == axis
+          and gap.span.high - gap.span.low <= tolerance {
+        spans.has(gap.span)
+      }
+    }
+  }
 }
 
 // Moves each edge down onto an earlier one, if that's near and no span in `keep` lies between them.

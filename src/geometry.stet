@@ -119,6 +119,10 @@ pub fn edges_along(rects: [Rect], axis: Axis) -> List<Int> {
     result.has(rect.along(axis).low) and result.has(rect.along(axis).high)
   }
 
+  claim every j in 0..result.size {
+    every i in 0..j { result[i] <= result[j] }
+  }
+
   var edges = List<Int>()
   for rect in rects { edges.extend([rect.along(axis).low, rect.along(axis).high]) }
   edges.sort()
