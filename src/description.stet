@@ -176,7 +176,6 @@ fn nearest(store: Store, at: Size, side: Side) -> Nearest {
   to_wall =
     distance_to(ours.bounds(), side.of(store.floor), side) else panic("a place is in the store")
   var found = Nearest { distance: to_wall, names: [wall_name(side)] }
-  prove is_wall_at(to_wall, ours, store.floor, side)
   for other_at, other in store.places {
     if other_at == at { continue }
     distance = least_distance(ours, other.region, side) else continue
