@@ -8,6 +8,10 @@
   paper, or by a blind reader.
 - **What does "exactly once in the key" count?** The key's entries. The label 7 heads one entry,
   though the same cells may turn up in the words beside a label, as in "aisle 7".
+- **How much may squaring off take from a walkway?** It may narrow a slanted one to a crack. That
+  stays open on the map, but may get only the minimum gap, and the description calls it too narrow to
+  walk through. It may also fill in a slanted bay in one fixture, however deep, if no side moves by a
+  metre. Refusing those lists would be safer, but would turn away more stores.
 
 ## Rules that must always hold
 1. Braille is always the size that my fingers know, however big the store or small the paper.
@@ -19,6 +23,9 @@
 7. Each "From left to right" or "From front to back" sentence names the aisles in an order that I'd
    really pass them, along one straight line.
 8. Any two aisles that run the same way and stand side by side share one of those sentences.
+9. A label is inside its own fixture, or outside its own door, and the key says which place it is.
+10. The wall breaks at each door and nowhere else, and the doors come in their real order.
+11. If the description gives me a walkway, nothing stands in it before the thing that it names.
 
 ## Other rules that a user would notice
 - Braille has dots 1.4 mm across, and lines 10 mm apart, or more if the gap needs it. It has no
