@@ -52,6 +52,15 @@ test "a folder with anything else in it is left alone" with scenarios {
   })
 }
 
+test "a key.txt of your own isn't taken for a map's" with scenarios {
+  with_tool(() => {
+    write_file("mine/key.txt", "The safe's code is 4711.\n")
+    expect run_command("kiosk english -o mine")
+      == failure(3, "couldn't save to mine: it holds key.txt, which isn't part of a map")
+    expect saved("mine/key.txt") == "The safe's code is 4711.\n"
+  })
+}
+
 test "whatever fails, the folder has the old map or the new one" with scenarios {
   with_tool(() => {
     expect run_command("kiosk english -o out --paper letter").exit_code == 0
