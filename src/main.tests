@@ -1,5 +1,7 @@
 // These tests run the real main on a simulated machine.
-import server/scenarios { CommandResult, check_all_or_nothing, read_file, run_command, write_file }
+import server/scenarios {
+  CommandResult, check_all_or_nothing, read_file, read_file_bytes, run_command, write_file,
+}
 import ./samples { english_table }
 
 const market: Str = embed "../examples/market.csv"
@@ -58,6 +60,42 @@ test "a key.txt of your own isn't taken for a map's" with scenarios {
     expect run_command("kiosk english -o mine")
       == failure(3, "couldn't save to mine: it holds key.txt, which isn't part of a map")
     expect saved("mine/key.txt") == "The safe's code is 4711.\n"
+  })
+}
+
+const town_plan = """
+  <svg xmlns="http://www.w3.org/2000/svg" width="210.0mm" height="297.0mm" viewBox="0 0 2100 2970" role="img">
+  <title>Map, Town</title>
+  <rect width="2100" height="2970" fill="white"/>
+  <path d="M 0 0 L 90 90"/>
+  </svg>
+  """
+
+test "no file is removed unless a run saved it under that name" with scenarios {
+  with_tool(() => {
+    expect run_command("kiosk english -o earlier").exit_code == 0
+    if each(false, true) { expect run_command("kiosk english -o out").exit_code == 0 }
+
+    name = each("key.txt", "description.txt", "map-1.svg", "key-1.svg", "map-2024.svg")
+    renamed = saved(if name == "map-1.svg" { "earlier/key-1.svg" } else { "earlier/map-1.svg" })
+    texts: List<Text> = ["", "Key.\nIt's under the mat.\n\nAsk Jo.\n", town_plan, renamed]
+    contents: List<List<u8>> = texts.map(text => copy text.bytes) + [[0xff, 0xfe, 0]]
+    mine = contents[each(0..5)]
+    write_file("out/{name}", mine)
+
+    expect run_command("kiosk english -o out")
+      == failure(3, "couldn't save to out: it holds {name}, which isn't part of a map")
+    expect read_file_bytes("out/{name}") == mine
+  })
+}
+
+test "a map is replaced whatever its store is called, and however many sheets it has"
+    with scenarios {
+  with_tool(() => {
+    name = each("Key.", "M&S (Joe's) 1 of 2", "a name that's much too long for a sheet's heading")
+    write_file("store", each(kiosk, market).replace("Kiosk", name).replace("Elm Street", name))
+    expect run_command("store english -o out --gap 6").exit_code == 0
+    expect run_command("kiosk english -o out").exit_code == 0
   })
 }
 
