@@ -26,6 +26,7 @@
 9. A label is inside its own fixture, or outside its own door, and the key says which place it is.
 10. The wall breaks at each door and nowhere else, and the doors come in their real order.
 11. If the description gives me a walkway, nothing stands in it before the thing that it names.
+12. A run never removes a file that an earlier run didn't save.
 
 ## Other rules that a user would notice
 - Braille has dots 1.4 mm across, and lines 10 mm apart, or more if the gap needs it. It has no

@@ -9,6 +9,8 @@ import ./sheet { Paper }
 import ./store { Kind, Place, Side, Store, narrowest_walkway }
 import ./words { capitalized, listed, metres }
 
+const how_to_read = "Left and right are always as you face the back of the store."
+
 pub fn describe(store: Store, legend: Legend, drawing: Drawing, paper: Paper) -> Text {
   var paragraphs: List<Text> = ["{store.name}.", overview(store), about_the_map(drawing, paper)]
   paragraphs.append(aisle_orders(store))
@@ -28,6 +30,11 @@ pub fn describe(store: Store, legend: Legend, drawing: Drawing, paper: Paper) ->
   paragraphs.join("\n\n") + "\n"
 }
 
+// Whether the text begins as `describe`'s does, for any store.
+pub fn is_description(text: Str) -> Bool {
+  text.lines() is [_, "", opening, ..] and opening.contains(how_to_read)
+}
+
 fn overview(store: Store) -> Text {
   var text = "The store is {metres(store.floor.x.length())} wide, and "
   text.add("{metres(store.floor.y.length())} from front to back.")
@@ -37,9 +44,7 @@ fn overview(store: Store) -> Text {
   })
 
   if not counts.is_empty() { text.add(" It has {listed(counts)}.") }
-  text
-    + " Left and right are always as you face the back of the store."
-    + " Only the nearest thing on each side of a place is named."
+  text + " {how_to_read} Only the nearest thing on each side of a place is named."
 }
 
 fn about_the_map(drawing: Drawing, paper: Paper) -> Text {

@@ -4,8 +4,11 @@ import file_trees
 import io
 import system
 import ./atlas { Atlas }
-import ./sheet { Sheet }
+import ./description
+import ./key
+import ./sheet { Sheet, is_title_of }
 import ./svg
+import ./words { capitalized }
 
 pub data NotSaved { message: Text }
 
@@ -41,15 +44,26 @@ fn add_sheets(edit tree: file_trees.TreeWriter, kind: Str, sheets: [Sheet]) {
 fn find_foreign_file(folder: Path, inputs: [Path]) -> Text? {
   entries = io.list(folder) catch io.Error { reason: :missing, .. } { return none }
   for entry in entries {
-    is_input = inputs.any(input => io.is_same_file(input, "{folder}/{entry.name}"))
-    if is_input or entry.stat.kind is not :file or not is_our_name(entry.name) { return entry.name }
+    path: Path = "{folder}/{entry.name}"
+    is_input = inputs.any(input => io.is_same_file(input, path))
+    if is_input or entry.stat.kind is not :file or not is_ours(entry.name, path) {
+      return entry.name
+    }
   }
 
   none
 }
 
-fn is_our_name(name: Str) -> Bool {
-  if name is "key.txt" | "description.txt" { return true }
-  ("map" | "key", some(rest)) = name.cut('-') else return false
-  rest.strip_suffix(".svg") is some(number) and number.to_u64() is not none
+// Anyone might call a file key.txt, so it also has to read like the one that's saved by that name.
+fn is_ours(name: Str, path: Path) -> Bool {
+  if name == "key.txt" { return key.is_plain_text(read(path)) }
+  if name == "description.txt" { return description.is_description(read(path)) }
+  (kind, some(rest)) = name.cut('-') else return false
+  digits = rest.strip_suffix(".svg") else return false
+  number = digits.to_u64() else return false
+  kind is "map" | "key"
+    and svg.title_of(read(path)) is some(title)
+    and is_title_of(title, capitalized(kind), number)
 }
+
+fn read(path: Path) -> Text { io.read(path).utf8_lossy() }

@@ -8,6 +8,8 @@ import ./store { Place, Store }
 import ./textures { Texture }
 import ./words { capitalized, listed }
 
+const which_way_up = "The front of the store is at the bottom of the map"
+
 pub type Symbol = label(Label) | texture(Texture) | wall | arrow
 
 pub data Entry { symbol: Symbol, meaning: Text }
@@ -17,7 +19,7 @@ pub data Section { heading: Text, entries: List<Entry> }
 pub data Key { notes: List<Text>, sections: List<Section> }
 
 pub fn Key.new(store: Store, legend: Legend, drawing: Drawing) -> Key {
-  var notes: List<Text> = [store.name, "The front of the store is at the bottom of the map"]
+  var notes: List<Text> = [store.name, which_way_up]
   if drawing.sheets.size > 1 {
     rows = (drawing.sheets.size / drawing.columns).with_noun("row", "rows")
     notes.push("Lay out the map sheets in {rows} of {drawing.columns}, starting at the top left")
@@ -93,6 +95,11 @@ pub fn Key.plain_text(self) -> Text {
   }
 
   text
+}
+
+// Whether the text begins as `plain_text` does, for any store.
+pub fn is_plain_text(text: Str) -> Bool {
+  text.lines() is ["Key.", _, note, ..] and note == "{which_way_up}."
 }
 
 fn Symbol.spoken(self) -> Text {

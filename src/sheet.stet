@@ -60,6 +60,11 @@ pub fn sheet_title(kind: Str, number: Int, count: Int) -> Text {
   if count == 1 { kind } else { "{kind} {number} of {count}" }
 }
 
+// Whether this is the full title of the sheet with that kind and number.
+pub fn is_title_of(title: Str, kind: Str, number: u64) -> Bool {
+  title.starts_with("{kind} {number} of ") or number == 1 and title.starts_with("{kind}, ")
+}
+
 // A sheet with a heading at its top left, which also tells the reader which way up it goes. The
 // store's name is left off the heading if it doesn't fit.
 pub fn Sheet.headed(page: Rect, title: Str, store_name: Str, code: Code) -> Sheet {

@@ -19,6 +19,12 @@ pub fn render(sheet: Sheet) -> Text {
   picture.xml()
 }
 
+// The title of a sheet that `render` wrote, still escaped, or none for any other text.
+pub fn title_of(text: Str) -> Text? {
+  [_, title, _, `<g stroke="black" stroke-linecap="round">`, ..] = text.lines() else return none
+  try (try title.strip_prefix("<title>")).strip_suffix("</title>")
+}
+
 fn class_of(ink: Ink) -> Text {
   match ink {
     :wall => "wall"
