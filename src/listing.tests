@@ -76,3 +76,17 @@ test "a shape can be given by its corners" {
 
   expect with_corners("counter,Fruit,1,,,,2 1; 3 2; 2 3") fails Problem { .. }
 }
+
+fn refusal_of_shapes(rows: Str) -> Text {
+  _ = with_corners(rows) catch e { return e.message }
+  "accepted"
+}
+
+test "a dead end that squaring off would fill in is refused" {
+  bay = "counter,Wine,,,,,3 1; 6 1; 6.95 8; 7.9 1; 11 1; 11 9; 3 9"
+  leaning_lane = "counter,Wine,,,,,3 1; 6 1; 6.9 8; 7.8 8; 6.9 1; 11 1; 11 9; 3 9"
+  between_two = "aisle,Wine,,,,,3 1; 4 1; 4.9 9; 3 9\naisle,Beer,,,,,5.8 1; 7 1; 7 9; 4.9 9"
+  along_the_wall = "aisle,Wine,,,,,0.95 1; 2 1; 2 9; 0 9"
+  expect refusal_of_shapes(each(bay, leaning_lane, between_two, along_the_wall))
+    == "line 3: squaring off Wine would fill in a dead end, so list it as boxes or in steps"
+}
