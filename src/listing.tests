@@ -1,3 +1,5 @@
+import random
+
 const heading = "kind,name,department,x,y,width,depth\nstore,Shop,,0,0,20,10\n"
 
 fn refusal(rows: Str) -> Text {
@@ -89,4 +91,80 @@ test "a dead end that squaring off would fill in is refused" {
   along_the_wall = "aisle,Wine,,,,,0.95 1; 2 1; 2 9; 0 9"
   expect refusal_of_shapes(each(bay, leaning_lane, between_two, along_the_wall))
     == "line 3: squaring off Wine would fill in a dead end, so list it as boxes or in steps"
+}
+
+// A lane that goes in from its mouth, narrowing or leaning as it goes. Lengths are in centimetres,
+// and the mouth is 2 metres from the front.
+data DeadEnd { mouth: (Int, Int), far_end: (Int, Int), depth: Int }
+
+// Its left and right sides, this far in.
+fn DeadEnd.across(self, way_in: Int) -> (Int, Int) {
+  (
+    @mouth.0 + (@far_end.0 - @mouth.0) * way_in / @depth,
+    @mouth.1 + (@far_end.1 - @mouth.1) * way_in / @depth,
+  )
+}
+
+// The fixtures around it: one, two that meet behind it, or one and the left wall.
+fn DeadEnd.fixtures(self, is_in_two: Bool) -> List<List<(Int, Int)>> {
+  (end, back, seam) = (200 + @depth, 900, @far_end.0)
+  left: List<(Int, Int)> = [(100, back), (100, 200), (@mouth.0, 200), (seam, end)]
+  right: List<(Int, Int)> = [(@far_end.1, end), (@mouth.1, 200), (900, 200), (900, back)]
+  if seam == 0 { return [right + [(0, back), (0, end)]] }
+  if is_in_two {
+    [left + [(seam, back)], right + [(seam, back), (seam, end)]]
+  } else {
+    [left + right]
+  }
+}
+
+// Mirrors and turns a point in a store that's 10 metres square, in one of the eight ways.
+fn turned(x: Int, y: Int, turn: Int) -> (Int, Int) {
+  (a, b) = (if turn % 2 == 0 { x } else { 1000 - x }, if turn / 2 % 2 == 0 { y } else { 1000 - y })
+  if turn < 4 { (a, b) } else { (b, a) }
+}
+
+fn DeadEnd.store(self, is_in_two: Bool, turn: Int) -> Store {
+  rows = @fixtures(is_in_two).map(corners => {
+    points = corners.map(((x, y)) => turned(x, y, turn))
+    "counter,Wine,,,,,{points.map(((x, y)) => "{F64(x) / 100.0} {F64(y) / 100.0}").join(";")}"
+  })
+
+  read_store("kind,name,x,y,width,depth,corners\nstore,Shop,0,0,10,10,\n{rows.join("\n")}")
+}
+
+fn is_bare_floor(store: Store, at: (Int, Int)) -> Bool {
+  spot = Rect.at(at.0 * 10, at.1 * 10, 0, 0)
+  not store.places.any(place => place.region.parts.any(part => part.holds(spot)))
+}
+
+test "a dead end stays open to within about a metre of as far as you can walk" (seed: u32) {
+  var rng = random.new(seed)
+  for _ in 0..20 {
+    (left, lean) = if rng.chance(0.3) { (0, 0) } else { (400, 10 * rng.between(-9, 9)) }
+    lane = DeadEnd {
+      mouth: (left, left + 10 * rng.between(1, 19)),
+      far_end: (left + lean, left + lean + 10 * max(0, rng.between(-9, 12))),
+      depth: 10 * rng.between(1, 60),
+    }
+
+    turn = rng.below(8)
+    store = lane.store(rng.chance(0.5), turn) catch _ { continue }
+    for way_in in 107..lane.depth by 10 {
+      (here, behind) = (lane.across(way_in), lane.across(way_in - 106))
+      if min(here.1 - here.0, lane.mouth.1 - lane.mouth.0) <= 60 { break }
+      expect any x in behind.0 + 1..behind.1 {
+        is_bare_floor(store, turned(x, 200 + way_in - 106, turn))
+      }
+    }
+  }
+}
+
+test "a bay that's shallow, too narrow to enter or left partly open isn't refused" {
+  shallow = DeadEnd { mouth: (400, 590), far_end: (490, 500), depth: 90 }
+  slit = DeadEnd { mouth: (400, 455), far_end: (430, 430), depth: 600 }
+  partly_open = DeadEnd { mouth: (400, 590), far_end: (490, 500), depth: 600 }
+  bevel_at_wall = DeadEnd { mouth: (0, 140), far_end: (0, 0), depth: 140 }
+  store = each(shallow, slit, partly_open, bevel_at_wall).store(each(false, true), each(0..8))
+  expect store.places.all(place => place.is_squared_off)
 }
