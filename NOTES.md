@@ -10,8 +10,7 @@
   though the same cells may turn up in the words beside a label, as in "aisle 7".
 - **How much may squaring off take from a walkway?** It may narrow a slanted one to a crack. That
   stays open on the map, but may get only the minimum gap, and the description calls it too narrow to
-  walk through. It may also fill in a slanted bay in one fixture, however deep, if no side moves by a
-  metre. Refusing those lists would be safer, but would turn away more stores.
+  walk through. Refusing those lists would be safer, but would turn away more stores.
 
 ## Rules that must always hold
 1. Braille is always the size that my fingers know, however big the store or small the paper.
@@ -35,8 +34,9 @@
 - The program's own words are English. The sheets have no print, since print would swell too.
 - A rounded or slanted side is squared off outward, and the description measures to the squared
   shape. The list is refused if that would push a side out by a metre or more, or close a way past
-  it. So long diagonal aisles, and long diagonal lanes into a fixture, have to be listed as boxes or
-  in steps.
+  it, or fill in a metre or more of a dead end that's as wide as a walkway. That's measured to the
+  nearest 5 cm, and even where the dead end can't be reached. So long diagonal aisles, and long
+  diagonal lanes into a fixture, have to be listed as boxes or in steps.
 - Edges within 20 cm of each other are lined up, which removes notches and bumps that small. A
   squared-off fixture keeps its narrow slits, since they may be wider in the store.
 - No gap between places is ever closed, however narrow. One that's 60 cm or more from left to right,

@@ -1,5 +1,5 @@
 // Follows each outside wall of the finished map, and finds the store's doors in its breaks.
-import ./geometry { Point, Rect, Segment, Span }
+import ./geometry { Point, Rect, Segment, Span, joined }
 import ./labels { Label }
 import ./mosaic { Mosaic }
 import ./store { Kind, Side, Store }
@@ -50,20 +50,6 @@ pub fn find_in(side: Side, store: Store, labels: [Label], mosaic: Mosaic) -> Map
   }
 
   found
-}
-
-// In rising order, with any that touch made into one.
-fn joined(spans: [Span]) -> List<Span> {
-  var runs = List<Span>()
-  for span in spans.sorted_by(span => span.low) {
-    if edit runs.last() is some(last) and last.touches(span) {
-      last.high = max(last.high, span.high)
-    } else {
-      runs.push(span)
-    }
-  }
-
-  runs
 }
 
 data Wall { side: Side, line: Rect }

@@ -6,7 +6,7 @@ import ./problem { Problem }
 import ./region { Region }
 
 // Squaring off may push an outline out by less than this, in millimetres.
-const greatest_growth = 1000
+pub const greatest_growth = 1000
 
 pub type Footprint {
   pub readonly region: Region,

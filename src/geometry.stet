@@ -35,6 +35,20 @@ pub fn Span.gap_to(self, other: Span) -> Span? {
   Span { low: min(@high, other.high), high: max(@low, other.low) }
 }
 
+// In rising order, with any that touch made into one.
+pub fn joined(spans: [Span]) -> List<Span> {
+  var runs = List<Span>()
+  for span in spans.sorted_by(span => span.low) {
+    if edit runs.last() is some(last) and last.touches(span) {
+      last.high = max(last.high, span.high)
+    } else {
+      runs.push(span)
+    }
+  }
+
+  runs
+}
+
 // A rectangle includes its border. It may have no thickness, as a wall or a door has none.
 pub data Rect { x: Span, y: Span }
 

@@ -1,6 +1,7 @@
 // Reads the list of a store's aisles, counters and doors, and refuses one that no real store has.
 import csv
 import unicode
+import ./dead_ends
 import ./footprint { Footprint }
 import ./geometry { Point, Rect }
 import ./problem { Problem, read_rows }
@@ -31,9 +32,17 @@ pub fn read_store(text: Str) -> Store {
   var store = empty_store(store_row) catch e { fail Problem.on_line(store_line, e.message) }
 
   var footprints = List<Footprint>()
-  for (line, row) in rows {
-    if row.is_store() { continue }
+  place_rows = rows.filter(((_, row)) => not row.is_store())
+  for (line, row) in place_rows {
     add_place(edit store, edit footprints, row) catch e { fail Problem.on_line(line, e.message) }
+  }
+
+  // A dead end may run past several fixtures, so this has to wait until they're all there.
+  if store.places.find_where(place => dead_ends.is_filled_at(store, place)) is some(at) {
+    fail Problem.on_line(
+      place_rows[at].0,
+      "squaring off {store.places[at].name} would fill in a dead end, so list it as boxes or in steps",
+    )
   }
 
   store
