@@ -248,3 +248,17 @@ test "a door's position, and what's straight ahead of it, are those found tile b
         + " Going straight in, you reach {names} after {spoken(crossed * size)}."
   }
 }
+
+const slanted_aisles = """
+  aisle,Aisle 1,,,,,,3 1; 4 1; 4.9 9; 3.9 9
+  aisle,Aisle 2,,,,,,5.1 1; 6.1 1; 7 9; 6 9
+  """
+
+test "a slanted walkway isn't called too narrow to walk through" {
+  // The aisles are 1.1 metres apart, and their squared shapes 0.2.
+  text = described(slanted_aisles)
+  expect text.contains(
+    "On its right is a slanted walkway of at least 0.6 metres, and then Aisle 2."
+  )
+  expect text.contains("On its left is a slanted walkway of at least 0.6 metres, and then Aisle 1.")
+}

@@ -83,6 +83,17 @@ test "a narrow walkway is widened to twice the gap, and a crack to the gap" {
   expect c.x.low - b.x.high == gap + 6
 }
 
+test "a slanted walkway is widened like any other" {
+  store = listing.read_store("""
+    kind,name,x,y,width,depth,corners
+    store,Warehouse,0,0,500,500,
+    aisle,A,,,,,3 1; 4 1; 4.9 9; 3.9 9
+    aisle,B,,,,,5.1 1; 6.1 1; 7 9; 6 9
+    """)
+  sheet = drawn(store).sheets[0]
+  expect bounds_of(sheet, :outline(1)).x.low - bounds_of(sheet, :outline(0)).x.high == 2 * 30 + 16
+}
+
 test "each of two touching departments is filled with its own texture" {
   sheet = drawn(shop("counter,Fish,Fish,2,2,6,4,\ncounter,Meat,Meat,8,2,6,4,")).sheets[0]
   expect bounds_of(sheet, :outline(0)).holds(bounds_of(sheet, :texture_dot))
