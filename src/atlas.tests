@@ -1,7 +1,9 @@
 // Holds the two texts up against the drawn sheets, since a reader may learn the map from either.
 import ./feel
+import ./geometry { Point, Segment }
 import ./mosaic { Mosaic }
-import ./samples { english, strewn }
+import ./samples { english, huddled, jumbled, strewn }
+import ./store { Place }
 import ./textures { Texture }
 import ./words { listed }
 
@@ -59,5 +61,48 @@ test "the texts give each place the label, sheets and texture that it's drawn wi
     }
 
     expect made.description.lines().count(line => line.starts_with(expected)) == 1
+  }
+}
+
+fn distance_between(point: Point, side: Segment) -> F64 {
+  (x, y) = (F64(point.x - side.from.x), F64(point.y - side.from.y))
+  (across, along) = (F64(side.to.x - side.from.x), F64(side.to.y - side.from.y))
+  share = ((x * across + y * along) / (across * across + along * along)).clamp(0.0, 1.0)
+  ((x - share * across).powi(2) + (y - share * along).powi(2)).sqrt()
+}
+
+// By their corners as they were listed. The allowance is for rounding.
+fn can_walk_between(a: Place, b: Place) -> Bool {
+  a.sides.all(ours => b.sides.all(theirs => {
+    min(distance_between(ours.from, theirs), distance_between(theirs.from, ours)) > 599.999_999
+  }))
+}
+
+// The sentences that have these words, and then the name.
+fn sentences_about(name: Str, words: Str, paragraph: Str) -> Int {
+  paragraph.split_text(". ").list().count(sentence => {
+    sentence.cut_text(words).1 is some(rest)
+      and "{rest.trim_suffix(".").replace(",", "")} ".contains(" {name} ")
+  })
+}
+
+test "the way past a slanted fixture is judged by how wide it really is" (seed: u32) {
+  store = if each(true, false) { huddled(seed) } else { jumbled(seed, 60) }
+  made = Atlas.new(store, english(), :a3, 20)
+  outlines = Mosaic.new(made.drawing, store.places.size).outlines
+  for i, a in store.places {
+    paragraph = made.description.lines().first_where(line => line.starts_with("{a.name} has"))
+      else panic("each place is described")
+    for j, b in store.places {
+      if i == j or a.kind.is_door or b.kind.is_door { continue }
+      if not can_walk_between(a, b) {
+        expect sentences_about(b.name, "slanted walkway", paragraph) == 0
+      } else if a.is_squared_off or b.is_squared_off {
+        expect sentences_about(b.name, "too narrow", paragraph) == 0
+        for line in outlines[i] {
+          expect not outlines[j].any(other => other.overlaps(line.grown(2 * 20 + 16)))
+        }
+      }
+    }
   }
 }

@@ -60,6 +60,21 @@ pub fn jumbled(seed: Int, attempts: Int) -> Store {
   with_rows_that_fit(size * step, size * step, rows)
 }
 
+// A ragged row of spiky and slanted shapes, with only cracks between the boxes around them.
+pub fn huddled(seed: Int) -> Store {
+  var rng = random.new(seed), rows = List<Text>(), left = 0
+  for number in 0..6 {
+    (corners, front) = (star(edit rng, 14), rng.below(14))
+    xs = corners.map(((x, _)) => x)
+    shift = left - (xs.min() else 0)
+    listed = corners.map(((x, y)) => "{metres(10 * (x + shift))} {metres(10 * (y + front))}")
+    rows.push("counter,Counter {number},,,,,,{listed.join(";")}")
+    left = (xs.max() else 0) + shift + rng.between(1, 6)
+  }
+
+  with_rows_that_fit(1200, 300, rows)
+}
+
 // Corners in order around a middle, which make bays, spikes and curves. Each number is in
 // 0..=reach.
 pub fn star(edit rng: random.Rng, reach: Int) -> List<(Int, Int)> {
