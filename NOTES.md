@@ -8,9 +8,6 @@
   paper, or by a blind reader.
 - **What does "exactly once in the key" count?** The key's entries. The label 7 heads one entry,
   though the same cells may turn up in the words beside a label, as in "aisle 7".
-- **How much may squaring off take from a walkway?** It may narrow a slanted one to a crack. That
-  stays open on the map, but may get only the minimum gap, and the description calls it too narrow to
-  walk through. Refusing those lists would be safer, but would turn away more stores.
 
 ## Rules that must always hold
 1. Braille is always the size that my fingers know, however big the store or small the paper.
@@ -43,6 +40,9 @@
   or from front to back, is a walkway, and is drawn at least twice the minimum gap wide. The
   description calls a narrower one too narrow to walk through, though the map may stretch it as wide
   as a walkway.
+- Every gap beside or inside a squared-off fixture is drawn as wide as a walkway, since it may be one.
+  Where two squared shapes leave under 60 cm, but the listed outlines are nowhere that close, the
+  description calls it "a slanted walkway of at least 0.6 metres".
 - The map isn't to scale: each fixture grows to hold its label and a patch of texture. A store that
   then doesn't fit is cut into rows and columns of sheets, along walkways where it can be. A fixture
   that's cut has its label on each piece.

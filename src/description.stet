@@ -121,11 +121,11 @@ fn fixture(store: Store, legend: Legend, at: Size) -> Text {
     text.add(" It has curved or slanted sides, which the map shows as square.")
   }
 
-  for side in Side.all { text.add(" {beside(side, nearest(store, at, side))}") }
+  for side in Side.all { text.add(" {beside(store, at, side)}") }
   text
 }
 
-fn beside(side: Side, next: Nearest) -> Text {
+fn beside(store: Store, at: Size, side: Side) -> Text {
   direction = match side {
     :left => "On its left"
     :right => "On its right"
@@ -133,14 +133,33 @@ fn beside(side: Side, next: Nearest) -> Text {
     :back => "Behind"
   }
 
-  (names, distance) = (listed(next.names), metres(next.distance))
+  next = nearest(store, at, side)
+  names = listed(next.names)
   if next.distance == 0 {
     "{direction}, it touches {names}."
-  } else if next.distance < narrowest_walkway {
-    "{direction} is a gap of {distance}, too narrow to walk through, and then {names}."
+  } else if next.distance >= narrowest_walkway {
+    "{direction} is a walkway of {metres(next.distance)}, and then {names}."
+  } else if find_pinch(store, at, side) is some(pinch) {
+    "{direction} is a gap of {metres(pinch.distance)}, too narrow to walk through, and then {listed(pinch.names)}."
   } else {
-    "{direction} is a walkway of {distance}, and then {names}."
+    "{direction} is a slanted walkway of at least {metres(narrowest_walkway)}, and then {names}."
   }
+}
+
+// The nearest thing on this side that's really too close to walk past. Others may only seem so,
+// since squaring off can narrow a slanted walkway to a crack.
+fn find_pinch(store: Store, at: Size, side: Side) -> Nearest? {
+  place = store.places[at]
+  before = store.places[..at].filter(other => may_pinch(place, other))
+  after = store.places[at + 1..].filter(other => may_pinch(place, other))
+  hemmed_in = Store { ..store, places: before + [place] + after }
+  pinch = nearest(hemmed_in, before.size, side)
+  if pinch.distance < narrowest_walkway { pinch } else { none }
+}
+
+// A door is named along with its wall, which squaring off brings no closer.
+fn may_pinch(place: Place, other: Place) -> Bool {
+  other.kind.is_door or place.is_too_close_to_pass(other)
 }
 
 // There are several names if they're equally near.

@@ -262,3 +262,21 @@ test "a slanted walkway isn't called too narrow to walk through" {
   )
   expect text.contains("On its left is a slanted walkway of at least 0.6 metres, and then Aisle 1.")
 }
+
+test "a slanted gap that's really too narrow is still called so" {
+  closer = slanted_aisles.replace("7 9; 6 9", "7 9; 5.4 9; 5.1 8")
+  expect described(closer)
+    .contains("On its right is a gap of 0.2 metres, too narrow to walk through, and then Aisle 2.")
+}
+
+test "a slanted walkway doesn't hide something on the same side that's really too close" {
+  text = described("""
+    aisle,Aisle 1,,,,,,3 1; 4 1; 4.9 9; 3.9 9
+    counter,Till,,5.1,1,1,1,
+    obstacle,Pillar,,5.3,8,0.5,0.5,
+    """)
+  expect text.contains(
+    "On its right is a gap of 0.4 metres, too narrow to walk through, and then Pillar."
+  )
+  expect text.contains("On its left is a slanted walkway of at least 0.6 metres, and then Aisle 1.")
+}

@@ -173,3 +173,15 @@ pub fn Segment.is_near(self, point: Point, limit: Int) -> Bool {
   side = i128(@side_of(point))
   side * side < i128(limit * limit) * squared_length
 }
+
+// Whether some part of one segment is less than `limit` from some part of the other.
+pub fn Segment.comes_within(self, other: Segment, limit: Int) -> Bool {
+  if not @bounds().grown(limit).touches(other.bounds()) { return false }
+
+  // Segments that don't meet are nearest at an end of one of them.
+  @meets(other) or @has_end_near(other, limit) or other.has_end_near(self, limit)
+}
+
+fn Segment.has_end_near(self, other: Segment, limit: Int) -> Bool {
+  other.is_near(@from, limit) or other.is_near(@to, limit)
+}

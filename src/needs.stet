@@ -78,25 +78,32 @@ fn margin(store: Store, labels: [Label], gap: MinimumGap, side: Side) -> Int {
   widest
 }
 
+// A side of a fixture, a stretch of wall or a doorway.
+data Line { path: Rect, is_squared_off: Bool }
+
 // A doorway counts as a line, though it isn't drawn, so that nothing crowds its arrow.
-fn lines_of(store: Store) -> List<Rect> {
-  store.solid_walls() + store.places.flat_map(place => {
-    if place.kind.is_door { place.region.parts } else { place.region.outline() }
+fn lines_of(store: Store) -> List<Line> {
+  walls = store.solid_walls().map(path => Line { path, is_squared_off: false })
+  walls + store.places.flat_map(place => {
+    paths = if place.kind.is_door { place.region.parts } else { place.region.outline() }
+    paths.map(path => Line { path, is_squared_off: place.is_squared_off })
   })
 }
 
 // Lines that don't touch are kept apart on one axis. A walkway gets twice the minimum gap, so that
 // a finger can follow it.
-fn gap_needs(lines: [Rect], gap: MinimumGap, axis: Axis) -> List<Need> {
+fn gap_needs(lines: [Line], gap: MinimumGap, axis: Axis) -> List<Need> {
   // Of the needs with one start and one size, the shortest implies the rest.
   var nearest_end = Map<(Int, Int), Int>()
   for at, line in lines {
     for other in lines[..at] {
-      between = line.gap_to(other) else continue
+      between = line.path.gap_to(other.path) else continue
       if between.axis != axis { continue }
 
-      // Lining up the edges may have taken some of a walkway's width.
+      // Lining up the edges may have taken some of a walkway's width, and squaring off nearly all.
       is_walkway = between.span.length() >= narrowest_walkway - align.tolerance
+        or line.is_squared_off
+        or other.is_squared_off
       size = 2 * Ink.wall.radius() + if is_walkway { 2 * gap } else { gap }
       edit end = nearest_end.get_or_insert((between.span.low, size), between.span.high)
       end = min(end, between.span.high)

@@ -15,6 +15,11 @@ test "a crack needs the minimum gap, and a walkway twice that" {
   expect across.size_of(3050, 3650) == 60 + 16
 }
 
+test "a crack in a squared-off shape may be a walkway, and so needs twice the gap" {
+  bay = "counter,Wine,,,,,,3 1; 6 1; 6.9 8; 7 8; 7.9 1; 11 1; 11 9; 3 9"
+  expect strip(bay, :x).size_of(6900, 7000) == 60 + 16
+}
+
 test "edges that are close on one axis need nothing of it, if they're far apart on the other" {
   expect strip("aisle,A,,1,1,1,2,\naisle,B,,2.05,6,1,2,", :x).size_of(2000, 2050) is none
 }

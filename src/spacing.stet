@@ -25,13 +25,5 @@ pub fn find_crowding(sheet: Sheet, gap: Int, may_join: fn(Ink, Ink) -> Bool) -> 
 }
 
 fn are_crowded(a: Stroke, b: Stroke, gap: Int) -> Bool {
-  limit = a.ink.radius() + gap + b.ink.radius()
-  if not a.path.bounds().grown(limit).touches(b.path.bounds()) { return false }
-
-  // Segments that don't meet are nearest at an end of one of them.
-  a.path.meets(b.path) or has_end_near(a.path, b.path, limit) or has_end_near(b.path, a.path, limit)
-}
-
-fn has_end_near(segment: Segment, other: Segment, limit: Int) -> Bool {
-  other.is_near(segment.from, limit) or other.is_near(segment.to, limit)
+  a.path.comes_within(b.path, a.ink.radius() + gap + b.ink.radius())
 }

@@ -38,6 +38,12 @@ pub data Place {
   is_squared_off: Bool = false,  // its real sides are curved or slanted
 }
 
+// This goes by the listed outlines, which may be farther apart than the squared shapes.
+pub fn Place.is_too_close_to_pass(self, other: Place) -> Bool {
+  @region.bounds().grown(narrowest_walkway).touches(other.region.bounds())
+    and @sides.any(ours => other.sides.any(theirs => ours.comes_within(theirs, narrowest_walkway)))
+}
+
 pub data Store { name: Text, floor: Rect, departments: List<Text>, places: List<Place> }
 
 pub fn Store.walls(self) -> List<Rect> { Side.all.map(side => side.of(@floor)) }
