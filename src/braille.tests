@@ -9,6 +9,10 @@ test "a letter after a number isn't read as a digit" {
   expect shown(english().spell("1b 12 1z")) == "⠼⠁⠰⠃ ⠼⠁⠃ ⠼⠁⠵"
 }
 
+test "a letter after a number's full stop isn't read as a decimal" {
+  expect shown(english().spell("3.a")) == "⠼⠉⠲⠰⠁"
+}
+
 test "a character that the table lacks is named, and not skipped" {
   expect english().spell("50% off") fails Problem {
     message: "the braille table has no row for \"%\", which is in \"50% off\"",
