@@ -13,6 +13,37 @@ test "a letter after a number's full stop isn't read as a decimal" {
   expect shown(english().spell("3.a")) == "⠼⠉⠲⠰⠁"
 }
 
+// Reads cells as a person would. A number runs on through punctuation, until a blank, a letter sign
+// or a letter that can't be a digit.
+fn read_back(cells: [Cell]) -> Text {
+  var text = "", is_in_number = false
+  for cell in shown(cells).chars {
+    if cell is '⠼' | '⠰' {
+      is_in_number = cell == '⠼'
+      continue
+    }
+
+    if cell is ' ' | '⠵' { is_in_number = false }
+    text.add(match cell {
+      '⠁' => if is_in_number { "1" } else { "a" }
+      '⠚' => if is_in_number { "0" } else { "j" }
+      '⠵' => "z"
+      '⠲' => "."
+      '⠂' => ","
+      '⠤' => "-"
+      else => "{cell}"
+    })
+  }
+
+  text
+}
+
+test "any mix of letters, digits and punctuation reads back as it was written" (picks: List<u8>) {
+  characters = "ajz10.,- ".char_list()
+  text = picks.map(pick => "{characters[Int(pick) % characters.size]}").join("")
+  expect read_back(english().spell(text)) == text
+}
+
 test "a character that the table lacks is named, and not skipped" {
   expect english().spell("50% off") fails Problem {
     message: "the braille table has no row for \"%\", which is in \"50% off\"",
