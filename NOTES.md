@@ -27,6 +27,8 @@
 ## Other rules that a user would notice
 - Braille has dots 1.4 mm across, and lines 10 mm apart, or more if the gap needs it. It has no
   capitals or contractions. A character that's missing from the table is refused, and not skipped.
+- A letter that could be read as a digit gets the letter sign after a number, even with punctuation
+  between them, as in "3.a" or "4-b".
 - A line of braille counts as one mark, so the minimum gap is kept around it and not between its dots.
 - The program's own words are English. The sheets have no print, since print would swell too.
 - A rounded or slanted side is squared off outward, and the description measures to the squared

@@ -186,19 +186,22 @@ fn sign(characters: Map<Text, List<Cell>>, name: Str, taken: [Cell], is_needed: 
 
 // Spells the text out letter by letter, with no capitals and no contractions.
 pub fn Code.spell(self, text: Str) -> List<Cell> {
-  var cells = List<Cell>(), is_in_number = false
+  var cells = List<Cell>(), follows_digit = false, is_in_number = false
   for character in unicode.lower(text).chars {
     spelled = @cells_for(character) else fail Problem {
       message: "the braille table has no row for \"{character}\", which is in \"{text}\"",
     }
 
     if character.is_digit() {
-      if not is_in_number and @number_sign is some(mark) { cells.push(mark) }
+      if not follows_digit and @number_sign is some(mark) { cells.push(mark) }
     } else if is_in_number and @is_a_digit(spelled[0]) and @letter_sign is some(mark) {
       cells.push(mark)
     }
 
-    is_in_number = character.is_digit()
+    // A reader takes a number to run on through punctuation, as it does in 3.1.
+    follows_digit = character.is_digit()
+    is_in_number =
+      follows_digit or is_in_number and character != ' ' and not unicode.is_letter(character)
     cells.extend(spelled)
   }
 

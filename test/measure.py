@@ -28,14 +28,16 @@ DOTS = {row["character"]: row["dots"] for row in read_csv(EXAMPLES / "english.cs
 
 def spell(text):
     """The cells of a text in English braille, each as its dot numbers."""
-    cells, previous = [], " "
+    cells, previous, before_punctuation = [], " ", " "
     for character in text.lower():
         if character.isdigit() and not previous.isdigit():
             cells.append(DOTS["number"])
-        if character in "abcdefghij" and previous.isdigit():
+        if character in "abcdefghij" and before_punctuation.isdigit():
             cells.append(DOTS["letter"])
         cells += [""] if character == " " else DOTS[character].split("-")
         previous = character
+        if character.isalnum() or character == " ":
+            before_punctuation = character
     return cells
 
 
