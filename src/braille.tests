@@ -100,3 +100,9 @@ test "lines break between words, and inside only a word that's too long" {
   expect english().wrap("a 1234567 b", 5) == ["a", "1234", "567", "b"]
   expect english().wrap("&", 1) fails Problem { .. }
 }
+
+test "wrapping says which text has the character that the table lacks" {
+  expect english().wrap("Pâté and ham", 20) fails Problem {
+    message: "the braille table has no row for \"â\", which is in \"Pâté and ham\"",
+  }
+}
