@@ -2,7 +2,7 @@
 import ./feel
 import ./geometry { Point, Segment }
 import ./mosaic { Mosaic }
-import ./samples { english, huddled, jumbled, strewn }
+import ./samples { english, huddled, jumbled, shop, strewn }
 import ./store { Place }
 import ./textures { Texture }
 import ./words { listed }
@@ -105,4 +105,16 @@ test "the way past a slanted fixture is judged by how wide it really is" (seed: 
       }
     }
   }
+}
+
+test "a name with a character that the table lacks is quoted, wherever they both are" {
+  name = each("#", "N#1 teas", "Teas #1", "{"long ".repeat(9)}#", "{"o".repeat(50)}#")
+  store =
+    shop(each("aisle,{name},Tea,3,2,1,5,", "aisle,Tea,{name},3,2,1,5,", "door,{name},,1,0,1,0,"))
+  _ = spread_out(store) catch e {
+    expect e.message.starts_with("the braille table has no row for \"#\", which is in \"{name}")
+    return
+  }
+
+  panic("the list should have been refused")
 }
