@@ -210,6 +210,8 @@ pub fn Code.spell(self, text: Str) -> List<Cell> {
 
 // Breaks text into lines of at most `width` cells, between words where it can.
 pub fn Code.wrap(self, text: Str, width: Int) -> List<Text> {
+  _ = @spell(text)  // If a character is missing, this failure quotes all of the text.
+
   var lines = List<Text>(), line = ""
   for word in text.words() {
     if not line.is_empty() and @spell("{line} {word}").size <= width {
