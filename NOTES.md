@@ -8,6 +8,16 @@
   paper, or by a blind reader.
 - **What does "exactly once in the key" count?** The key's entries. The label 7 heads one entry,
   though the same cells may turn up in the words beside a label, as in "aisle 7".
+- **Should a diagonal aisle be drawn with fewer steps than it's listed with?** Each step gets room for
+  a label, so five diagonal aisles take 4 sheets in 1 m steps, 39 in 25 cm steps and 247 in 10 cm
+  steps. Merging steps would save sheets, but would move their sides farther.
+- **Should a column that the program doesn't know be refused?** It's ignored, which allows a column of
+  your own notes. But if `department` is misspelled, the map has no textures, and there's no warning.
+- **Should the search for textures try harder?** It never goes back on a choice, so it can refuse a
+  store that seven textures would do for. That happened to 12 of 30 stores with 30 departments
+  scattered over 280 touching bays, and to none with 20 over 160. A full search could be slow.
+- **Should a gap that's too narrow to walk through feel different from a walkway?** The map may draw
+  it just as wide, and always does beside a squared-off fixture. Only the description tells them apart.
 
 ## Rules that must always hold
 1. Braille is always the size that my fingers know, however big the store or small the paper.
