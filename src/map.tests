@@ -100,11 +100,7 @@ test "each of two touching departments is filled with its own texture" {
   expect bounds_of(sheet, :outline(1)).holds(bounds_of(sheet, :texture_line))
 }
 
-test "a fixture in a department has some texture on every sheet that has its label" (
-  seed: u32,
-  gap: MinimumGap,
-) {
-  store = strewn(seed, 25)
+fn expect_texture_by_labels(store: Store, gap: MinimumGap) {
   legend = Legend.new(store, english())
   for sheet in drawn(store, :a4, gap).sheets {
     for at, place in store.places {
@@ -118,6 +114,17 @@ test "a fixture in a department has some texture on every sheet that has its lab
       }
     }
   }
+}
+
+test "a fixture in a department has some texture on every sheet that has its label" (
+  seed: u32,
+  gap: MinimumGap,
+) {
+  expect_texture_by_labels(strewn(seed, 25), gap)
+}
+
+test "the far arm of a U doesn't take the patch of texture that's beside the label" {
+  expect_texture_by_labels(strewn(3150389209, 25), 53)
 }
 
 // The lines that you cross on your way from wall to wall. Each is the aisles that have a side
