@@ -9,16 +9,22 @@ const cross_arm = 14
 pub fn smallest_patch(gap: MinimumGap) -> Int { max(gap + 70, 2 * gap + 40) }
 
 // Textures as much of the areas as it can, and keeps the gap from each of the `holes`. The areas
-// may overlap.
+// may overlap. Those beside a hole go first, or a larger field could leave too little of them.
 pub fn cover(areas: [Rect], holes: [Rect], texture: Texture, gap: MinimumGap) -> List<Stroke> {
   var free = areas.filter(area => has_room(area, gap)), strokes = List<Stroke>()
   for hole in holes { free = without(free, hole, gap) }
-  while free.max_by(area => area.area()) is some(field) {
+  while free.max_by(area => (holes.any(hole => is_beside(area, hole, gap)), area.area()))
+      is some(field) {
     strokes.append(fill(field, texture, gap))
     free = without(free, field, gap)
   }
 
   strokes
+}
+
+// Whether the area runs along the whole of one side of the hole.
+fn is_beside(area: Rect, hole: Rect, gap: MinimumGap) -> Bool {
+  area.touches(hole.grown(gap)) and Axis.all.any(axis => area.along(axis).holds(hole.along(axis)))
 }
 
 fn has_room(area: Rect, gap: MinimumGap) -> Bool {
