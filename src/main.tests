@@ -122,6 +122,51 @@ test "each mistake has its message and its exit code, and nothing is saved" with
   })
 }
 
+const misnamed_departments = """
+  kind,name,dept,x,y,width,depth
+  store,Shop,,0,0,12,9
+  entrance,Way in,,1,0,1.5,0
+  aisle,Aisle 1,Fresh,3,3,1,4
+  aisle,Aisle 2,Bread,4,3,1,4
+  """
+
+const misnamed_corners = """
+  kind,name,department,x,y,width,depth,outline
+  store,Shop,,0,0,12,9,
+  entrance,Way in,,1,0,1.5,0,
+  counter,Deli,Fresh,0,5,5,4,0 5; 1 5; 1 8; 5 8; 5 9; 0 9
+  """
+
+const unnamed_departments = """
+  kind,name,,x,y,width,depth,supplier
+  store,Shop,,0,0,12,9,Acme
+  entrance,Way in,,1,0,1.5,0,Acme
+  aisle,Aisle 1,Fresh,3,3,1,4,Acme
+  aisle,Aisle 2,Bread,4,3,1,4,Acme
+  """
+
+test "a column that would be lost is refused, and nothing is saved or replaced" with scenarios {
+  with_tool(() => {
+    (list, column) = each(
+      (misnamed_departments, `the column "dept"`),
+      (misnamed_corners, `the column "outline"`),
+      (unnamed_departments, "column 3, which has no heading,"),
+    )
+    write_file("store", list)
+    if each(false, true) { expect run_command("kiosk english --out map").exit_code == 0 }
+    names = ["map-1.svg", "key-1.svg", "key.txt", "description.txt"]
+    earlier = names.map(name => read_file("map/{name}"))
+
+    expect run_command("store english --out map") == failure(
+      1,
+      "store: {column} would be lost: "
+        + "the known columns are kind, name, department, x, y, width, depth and corners, "
+        + `and your own should begin with "note"`,
+    )
+    expect names.map(name => read_file("map/{name}")) == earlier
+  })
+}
+
 // The sentences about the order of the aisles, for a store of this size with these aisles.
 fn orders_in(width: Int, depth: Int, aisles: Str) -> List<Text> {
   write_file(

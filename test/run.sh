@@ -16,3 +16,10 @@ code=0
 "$PROGRAM" "$examples/market.csv" "$examples/english.csv" --out . 2> /dev/null || code=$?
 [ "$code" = 3 ]
 diff -r first market
+
+# A list with a column that would be lost leaves no folder.
+sed '1s/department/dept/' "$examples/market.csv" > misnamed.csv
+code=0
+"$PROGRAM" misnamed.csv "$examples/english.csv" --out misnamed 2> /dev/null || code=$?
+[ "$code" = 1 ]
+[ ! -e misnamed ]
