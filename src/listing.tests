@@ -60,6 +60,96 @@ test "a door is in a wall, with nothing across it" {
     == "line 4: Way out is in the way of Way in"
 }
 
+data Column { heading: Text, cells: List<Text> }
+
+// A store, an aisle and a counter, which between them fill in every known column.
+fn known_columns() -> List<Column> {
+  [
+    Column { heading: "kind", cells: ["store", "aisle", "counter"] },
+    Column { heading: "name", cells: ["Shop", "Tea", "Deli"] },
+    Column { heading: "department", cells: ["", "Drinks", ""] },
+    Column { heading: "x", cells: ["0", "1", ""] },
+    Column { heading: "y", cells: ["0", "2", ""] },
+    Column { heading: "width", cells: ["20", "1", ""] },
+    Column { heading: "depth", cells: ["10", "5", ""] },
+    Column { heading: "corners", cells: ["", "", "5 5; 6 5; 6 8; 9 8; 9 9; 5 9"] },
+  ]
+}
+
+fn list_of(columns: [Column]) -> Text {
+  var writer = csv.Writer.for_programs(',')
+  writer.write_row(columns.map(column => column.heading))
+  for row in 0..3 { writer.write_row(columns.map(column => column.cells[row])) }
+  writer.take_text()
+}
+
+test "whatever a column is headed, the store is read whole or not at all, unless it's a note" (
+  typed: Text,
+) {
+  var columns = known_columns()
+  at = each(0..8)
+  right = columns[at].heading
+  columns[at].heading =
+    each(typed, right + typed, typed + right, "{right[1..]}", right.upper_ascii(), "my notes")
+  if unicode.trim(columns[at].heading).lower_ascii().starts_with("note") { return }
+
+  store = read_store(list_of(columns)) catch _ { return }
+  expect store == read_store(list_of(known_columns()))
+}
+
+// A column that isn't a known one, and what a refusal should call it. A note is never refused.
+table Extra | heading: Str               | called: Str? {
+  note      | "note"                     | none
+  notes     | " NOTES "                  | none
+  notebook  | "\u{a0}Notebook, \"mine\"" | none
+  footnote  | "footnote"                 | `the column "footnote"`
+  cut_short | "not"                      | `the column "not"`
+  supplier  | " Supplier "               | `the column "Supplier"`
+  plural    | "departments"              | `the column "departments"`
+  empty     | ""                         | "column N, which has no heading,"
+  spaces    | " \u{a0}"                  | "column N, which has no heading,"
+}
+
+test "the leftmost column that would be lost is named first, and any others change nothing" (
+  seed: u32,
+) {
+  var rng = random.new(seed)
+  for _ in 0..20 {
+    var columns =
+      known_columns().filter(column => column.heading != "department" or rng.chance(0.5))
+    if rng.chance(0.3) { columns[rng.below(columns.size)].cells[rng.below(3)] = "-1" }
+    rng.shuffle(edit columns)
+    without_extras = answer_to(list_of(columns))
+
+    var lost = List<Text>(), at = 0
+    for _ in 0..rng.below(5) {
+      at = rng.between(at, columns.size)
+      extra = Extra.all[rng.below(Extra.all.size)]
+      var cells = List.filled_by(3, _ => "{["", "", " ", "\t\u{a0}"][rng.below(4)]}")
+      if rng.chance(0.4) {
+        cells[rng.below(3)] = ["Acme", "0", " - ", "a, b"][rng.below(4)]
+        if extra.called is some(called) { lost.push(called.replace("N", "{at + 1}")) }
+      }
+
+      columns.insert(at, Column { heading: extra.heading, cells })
+      at += 1
+    }
+
+    answer = answer_to(list_of(columns))
+    if lost.first() is some(leftmost) {
+      expect answer is :refused(message) and message.starts_with("{leftmost} would be lost: ")
+    } else {
+      expect answer == without_extras
+    }
+  }
+}
+
+type Answer = accepted(Store) | refused(Text)
+
+fn answer_to(list: Str) -> Answer {
+  :accepted(read_store(list) catch e { return :refused(e.message) })
+}
+
 fn with_corners(rows: Str) -> Store {
   read_store("kind,name,x,y,width,depth,corners\nstore,Shop,0,0,20,10,\n{rows}")
 }
