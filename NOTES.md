@@ -11,8 +11,6 @@
 - **Should a diagonal aisle be drawn with fewer steps than it's listed with?** Each step gets room for
   a label, so five diagonal aisles take 4 sheets in 1 m steps, 39 in 25 cm steps and 247 in 10 cm
   steps. Merging steps would save sheets, but would move their sides farther.
-- **Should a column that the program doesn't know be refused?** It's ignored, which allows a column of
-  your own notes. But if `department` is misspelled, the map has no textures, and there's no warning.
 - **Should the search for textures try harder?** It never goes back on a choice, so it can refuse a
   store that seven textures would do for. That happened to 12 of 30 stores with 30 departments
   scattered over 280 touching bays, and to none with 20 over 160. A full search could be slow.
@@ -33,6 +31,7 @@
 10. The wall breaks at each door and nowhere else, and the doors come in their real order.
 11. If the description gives me a walkway, nothing stands in it before the thing that it names.
 12. A run never removes a file that an earlier run didn't save.
+13. No column that I filled in is dropped from the store's list without my being told, except my notes.
 
 ## Other rules that a user would notice
 - Braille has dots 1.4 mm across, and lines 10 mm apart, or more if the gap needs it. It has no
@@ -70,5 +69,9 @@
 - There are seven textures, so a larger store uses some for several departments. Touching at a
   corner counts as touching. If no way is found to keep all neighbours different, the list is refused.
 - Departments' names are matched whatever their case. A door's department is ignored.
+- A cell or a heading that has only spaces, of any kind, is blank. Columns that are ignored may share a
+  heading, but a known heading can't be repeated. The braille table's other columns are all ignored.
+- A column that would be lost is reported before any other mistake in the list, unless the file can't
+  be split into cells at all, as with a stray quotation mark.
 - No length may be over 10,000 metres.
 - The output folder's parent has to exist.

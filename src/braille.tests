@@ -72,6 +72,11 @@ test "a table that would mislead a reader is refused" {
   expect refusal("b,12", "b,{dots}") == "line 3: \"{dots}\" isn't a cell of dots 1 to 6"
 }
 
+test "the table may have other columns" {
+  with_remarks = english_table.lines().map(line => "{line},remark").join("\n")
+  expect Code.read(with_remarks) == english()
+}
+
 test "digits with cells of their own need no signs" {
   letters = english_table.lines()[..27].join("\n")
   lowered = "1,2\n2,23\n3,25\n4,256\n5,26\n6,235\n7,2356\n8,236\n9,35\n0,356"

@@ -1,6 +1,7 @@
 // Reads the list of a store's aisles, counters and doors, and refuses one that no real store has.
 import csv
 import unicode
+import ./columns
 import ./dead_ends
 import ./footprint { Footprint }
 import ./geometry { Point, Rect }
@@ -26,7 +27,14 @@ data Row {
 Row is csv.Csv
 
 pub fn read_store(text: Str) -> Store {
-  rows = read_rows<Row>(text, optional_columns: ["department", "corners"])
+  list = columns.set_aside_unknown(text, csv.column_names<Row>()) catch e {
+    fail match e {
+      Problem(problem) => problem
+      else => Problem { message: "{e}" }
+    }
+  }
+
+  rows = read_rows<Row>(list, optional_columns: ["department", "corners"])
   [(store_line, store_row)] = rows.filter(((_, row)) => row.is_store())
     else fail Problem { message: "the list needs exactly one row whose kind is store" }
   var store = empty_store(store_row) catch e { fail Problem.on_line(store_line, e.message) }

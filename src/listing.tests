@@ -150,6 +150,37 @@ fn answer_to(list: Str) -> Answer {
   :accepted(read_store(list) catch e { return :refused(e.message) })
 }
 
+test "a mistake keeps its line, whatever is in the headings that are ignored" {
+  above = each("", "\u{feff}")
+  list = """
+    {above}
+    "Notes,\r\nmine",kind,name,x,y,width,depth,"Notes,\r\nmine"
+    a,store,Shop,0,0,20,10,b
+    c,aisle,Tea,19,1,2,1,d
+    """
+  expect answer_to(list) == :refused("line 6: Tea reaches outside the store")
+}
+
+test "a second column with a known heading, or a cell beyond the headings, is still refused" {
+  expect answer_to("kind,name,x,y,width,depth,notes, X\nstore,Shop,0,0,20,10,,1")
+    == :refused("two columns have the same name, on line 1")
+  expect answer_to("kind,name,x,y,width,depth,notes\nstore,Shop,0,0,20,10,,Fresh")
+    == :refused("a row has a different number of cells than the header, on line 2")
+}
+
+test "a missing column's message names a blank one that may have been meant for it" {
+  expect answer_to("kind,name,x,y,width,depht\nstore,Shop,0,0,20,")
+    == :refused("depth: there's no column with this name (no field matches 'depht'), on line 2")
+}
+
+test "a lost column is named before a missing one or a short row, but after a stray quote" {
+  list = "kind,title,x,y,width,depth\nstore,Shop,0,0,20,10\n"
+  expect answer_to(list + each("", "aisle")) is :refused(message)
+    and message.starts_with(`the column "title" would be lost`)
+  expect answer_to(list + `aisle,12" pizzas,1,1,1,1`) is :refused(message)
+    and message.starts_with("an unquoted cell contains a quote, on line 3")
+}
+
 fn with_corners(rows: Str) -> Store {
   read_store("kind,name,x,y,width,depth,corners\nstore,Shop,0,0,20,10,\n{rows}")
 }

@@ -167,6 +167,43 @@ test "a column that would be lost is refused, and nothing is saved or replaced" 
   })
 }
 
+// What's saved for a list that fits on one sheet: the map, the key, key.txt and the description.
+fn files_for(list: Str) -> List<Text> {
+  write_file("store", list)
+  expect run_command("store english --out map")
+    == CommandResult { stdout: "Saved 1 map sheet, 1 key sheet, key.txt and description.txt.\n" }
+  ["map-1.svg", "key-1.svg", "key.txt", "description.txt"].map(name => saved("map/{name}"))
+}
+
+test "notes and blank columns leave no trace in what's saved" with scenarios {
+  with_tool(() => {
+    files = files_for("""
+      kind,name,Department,x,y,width,depth, Notes ,note to self,supplier,,
+      store,Shop,,0,0,12,9,measured on Monday,,,,
+      entrance,Way in,,1,0,1.5,0,,heavy door, ,,
+      aisle,Aisle 1,Fresh,3,3,1,4,chilly,,,,
+      aisle,Aisle 2,Bread,4,3,1,4,,,,,
+      """)
+    expect files[3].contains("It's in Fresh, and its texture is dots.")
+    expect files[3].contains("It's in Bread, and its texture is level lines.")
+    expect files == files_for(misnamed_departments.replace("dept,", "department,"))
+  })
+}
+
+test "with notes and no departments, nothing has a texture" with scenarios {
+  with_tool(() => {
+    files = files_for("""
+      kind,name,x,y,width,depth,notes
+      store,Shop,0,0,12,9,
+      entrance,Way in,1,0,1.5,0,
+      aisle,Aisle 1,3,3,1,4,chilly
+      aisle,Aisle 2,4,3,1,4,
+      """)
+    expect not files[0].contains("class='texture'")
+    expect files[3].count("It has no texture.") == 2
+  })
+}
+
 // The sentences about the order of the aisles, for a store of this size with these aisles.
 fn orders_in(width: Int, depth: Int, aisles: Str) -> List<Text> {
   write_file(
