@@ -63,6 +63,40 @@ test "a key.txt of your own isn't taken for a map's" with scenarios {
   })
 }
 
+const map_files: List<Text> = ["map-1.svg", "key-1.svg", "key.txt", "description.txt"]
+
+// A run is refused, and leaves this file as it was and alone in its folder.
+fn expect_spared(name: Str, mine: Str) {
+  write_file("map/{name}", mine)
+  write_file("store", misnamed_departments.replace("dept,", "department,"))
+  expect run_command("store english --out map")
+    == failure(3, "couldn't save to map: it holds {name}, which isn't part of a map")
+  expect saved("map/{name}") == mine
+  expect map_files.filter(file => read_file("map/{file}") is not none) == [name]
+}
+
+test "a description.txt of your own, with a title, a blank line and a sentence, is spared"
+    with scenarios {
+  with_tool(() => expect_spared("description.txt", "My trip.\n\nTake the 14 bus.\n"))
+}
+
+test "a file of yours is spared, even if it's laid out like a map's or quotes one" with scenarios {
+  with_tool(() => {
+    expect run_command("kiosk english -o earlier").exit_code == 0
+    name = each(map_files)
+    lines = saved("earlier/{name}").lines().map(line => "{line}")
+
+    // It may begin with the same lines as the map's, and the rest may begin with the same words.
+    (same_lines, same_bytes) = (each(0..3), each(0, 20))
+    reworded = lines[same_lines..].map(line => {
+      if line.is_empty() { "" } else { "{line.first_bytes(same_bytes)}Take the 14 bus." }
+    })
+
+    expect_spared(name, (lines[..same_lines] + reworded).join("\n"))
+    expect_spared(name, "My copy.\n" + lines.join("\n"))
+  })
+}
+
 const town_plan = """
   <svg xmlns="http://www.w3.org/2000/svg" width="210.0mm" height="297.0mm" viewBox="0 0 2100 2970" role="img">
   <title>Map, Town</title>
@@ -154,8 +188,7 @@ test "a column that would be lost is refused, and nothing is saved or replaced" 
     )
     write_file("store", list)
     if each(false, true) { expect run_command("kiosk english --out map").exit_code == 0 }
-    names = ["map-1.svg", "key-1.svg", "key.txt", "description.txt"]
-    earlier = names.map(name => read_file("map/{name}"))
+    earlier = map_files.map(name => read_file("map/{name}"))
 
     expect run_command("store english --out map") == failure(
       1,
@@ -163,7 +196,7 @@ test "a column that would be lost is refused, and nothing is saved or replaced" 
         + "the known columns are kind, name, department, x, y, width, depth and corners, "
         + `and your own should begin with "note"`,
     )
-    expect names.map(name => read_file("map/{name}")) == earlier
+    expect map_files.map(name => read_file("map/{name}")) == earlier
   })
 }
 
@@ -172,7 +205,7 @@ fn files_for(list: Str) -> List<Text> {
   write_file("store", list)
   expect run_command("store english --out map")
     == CommandResult { stdout: "Saved 1 map sheet, 1 key sheet, key.txt and description.txt.\n" }
-  ["map-1.svg", "key-1.svg", "key.txt", "description.txt"].map(name => saved("map/{name}"))
+  map_files.map(name => saved("map/{name}"))
 }
 
 test "notes and blank columns leave no trace in what's saved" with scenarios {
