@@ -2,7 +2,7 @@
 import ./feel
 import ./geometry { Point, Segment }
 import ./mosaic { Mosaic }
-import ./samples { english, huddled, jumbled, shop, strewn }
+import ./samples { english, huddled, jumbled, lined_up, shop, strewn }
 import ./store { Place }
 import ./textures { Texture }
 import ./words { listed }
@@ -102,6 +102,24 @@ test "the way past a slanted fixture is judged by how wide it really is" (seed: 
         for line in outlines[i] {
           expect not outlines[j].any(other => other.overlaps(line.grown(2 * 20 + 16)))
         }
+      }
+    }
+  }
+}
+
+test "a walkway is drawn twice the gap wide, whatever is beside it and whichever is listed first" (
+  seed: u32,
+  gap: MinimumGap,
+) {
+  store = lined_up(seed)
+  expect store.places.size == 5
+  outlines = Mosaic.new(Atlas.new(store, english(), :a3, gap).drawing, 5).outlines
+  for i, a in store.places {
+    for j, b in store.places[..i] {
+      if not can_walk_between(a, b) { continue }
+      for line in outlines[i] {
+        // The lines themselves take up a millimetre.
+        expect not outlines[j].any(other => other.overlaps(line.grown(2 * gap + 10)))
       }
     }
   }

@@ -237,6 +237,36 @@ test "with notes and no departments, nothing has a texture" with scenarios {
   })
 }
 
+// The x of each end of each line in a place's outline. Places count from 1.
+fn outline_xs(sheet: Str, place: Int) -> List<Int> {
+  sheet.lines().filter(line => line.contains("'outline place-{place}'")).flat_map(line => {
+    [_, _, _, x1, _, _, _, x2, ..] = line.split('\'').list() else panic("it's a line")
+    [x1, x2].map(x => x.to_int() else panic("it's a number"))
+  })
+}
+
+test "a walkway between a slanted aisle and a plain counter is one, whichever is listed first"
+    with scenarios {
+  with_tool(() => {
+    (aisle, till) = ("aisle,Aisle 1,,,,,,3 1; 4 1; 4.9 9; 3.9 9", "counter,Till,,5.1,1,1,1,")
+    (rows, left, right) = each(("{aisle}\n{till}", 1, 2), ("{till}\n{aisle}", 2, 1))
+    files = files_for("""
+      kind,name,department,x,y,width,depth,corners
+      store,Warehouse,,0,0,500,500,
+      {rows}
+      """)
+    (some(from), some(to)) = (outline_xs(files[0], left).max(), outline_xs(files[0], right).min())
+      else panic("both are drawn")
+    expect to - from - 10 == 66  // An outline is 1 mm thick, which leaves 6.6 mm bare.
+    expect files[3].contains(
+      "On its right is a slanted walkway of at least 0.6 metres, and then Till."
+    )
+    expect files[3].contains(
+      "On its left is a slanted walkway of at least 0.6 metres, and then Aisle 1."
+    )
+  })
+}
+
 // The sentences about the order of the aisles, for a store of this size with these aisles.
 fn orders_in(width: Int, depth: Int, aisles: Str) -> List<Text> {
   write_file(

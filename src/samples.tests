@@ -75,6 +75,31 @@ pub fn huddled(seed: Int) -> Store {
   with_rows_that_fit(1200, 300, rows)
 }
 
+// Boxes and leaning shelves in a row, with gaps of any width, listed in any order. The store is so
+// vast that none of those gaps would show if it were drawn to scale.
+pub fn lined_up(seed: Int) -> Store {
+  var rng = random.new(seed), rows = List<Text>(), left = 0
+  is_turned = rng.chance(0.5)
+  for number in 0..5 {
+    left += 5 * rng.between(1, 16)
+    lean = if rng.chance(0.5) { 0 } else { 10 * rng.between(5, 9) }
+    (front, back) = if lean > 0 { (100, 900) } else { [(100, 200), (800, 900)][rng.below(2)] }
+    (near, far) = if rng.chance(0.5) { (left, left + lean) } else { (left + lean, left) }
+    corners = [(near, front), (near + 100, front), (far + 100, back), (far, back)]
+    listed = corners.map(((x, y)) => if is_turned {
+      "{metres(y)} {metres(x)}"
+    } else {
+      "{metres(x)} {metres(y)}"
+    })
+
+    rows.push("counter,Counter {number},,,,,,{listed.join(";")}")
+    left += 100 + lean
+  }
+
+  rng.shuffle(edit rows)
+  with_rows_that_fit(50_000, 50_000, rows)
+}
+
 // Corners in order around a middle, which make bays, spikes and curves. Each number is in
 // 0..=reach.
 pub fn star(edit rng: random.Rng, reach: Int) -> List<(Int, Int)> {
