@@ -32,6 +32,7 @@
 11. If the description gives me a walkway, nothing stands in it before the thing that it names.
 12. A run never removes a file that an earlier run didn't save.
 13. No column that I filled in is dropped from the store's list without my being told, except my notes.
+14. A walkway is drawn as a walkway, whatever the order of my list.
 
 ## Other rules that a user would notice
 - Braille has dots 1.4 mm across, and lines 10 mm apart, or more if the gap needs it. It has no

@@ -93,10 +93,30 @@ fn lines_of(store: Store) -> List<Line> {
 // Lines that don't touch are kept apart on one axis. A walkway gets twice the minimum gap, so that
 // a finger can follow it.
 fn gap_needs(lines: [Line], gap: MinimumGap, axis: Axis) -> List<Need> {
+  // Whichever of its two sides comes first, a walkway has a need within it for twice the gap, and
+  // for the 1.6 mm that the thickest lines take.
+  claim every a in lines {
+    every b in lines {
+      if walkway_between(a, b, axis) is some(span) {
+        any need in result { span.holds(need.span) and need.size >= 2 * gap + 16 }
+      }
+    }
+  }
+
   // Of the needs with one start and one size, the shortest implies the rest.
   var nearest_end = Map<(Int, Int), Int>()
   for at, line in lines {
-    for other in lines[..at] {
+    invariant every i in 0..at {
+      every j in 0..i { has_room(nearest_end, lines[i], lines[j], gap, axis) }
+    }
+
+    for earlier, other in lines[..at] {
+      invariant every i in 0..at {
+        every j in 0..i { has_room(nearest_end, lines[i], lines[j], gap, axis) }
+      }
+
+      invariant every j in 0..earlier { has_room(nearest_end, line, lines[j], gap, axis) }
+
       between = line.path.gap_to(other.path) else continue
       if between.axis != axis { continue }
 
@@ -111,4 +131,24 @@ fn gap_needs(lines: [Line], gap: MinimumGap, axis: Axis) -> List<Need> {
   }
 
   nearest_end.map(((low, size), high) => Need { span: Span { low, high }, size })
+}
+
+// A walkway is 60 cm wide, or 40 once its edges are lined up. Beside a squared-off side, any gap
+// may be one.
+spec fn walkway_between(a: Line, b: Line, axis: Axis) -> Span? {
+  between = try a.path.gap_to(b.path)
+  is_crack =
+    between.span.high - between.span.low < 400 and not a.is_squared_off and not b.is_squared_off
+  if between.axis != axis or is_crack { none } else { between.span }
+}
+
+spec fn has_room(
+  nearest_end: Map<(Int, Int), Int>,
+  a: Line,
+  b: Line,
+  gap: Int,
+  axis: Axis,
+) -> Bool {
+  span = walkway_between(a, b, axis) else return true
+  nearest_end.get((span.low, 2 * gap + 16)) is some(end) and end <= span.high
 }
