@@ -1,22 +1,5 @@
 # Notes
 
-## Open questions about the spec
-- **Is an "aisle" the shelving, or the lane beside it?** Here it's the run of shelving, and all the
-  floor that's left free is walkway.
-- **How big is the minimum gap?** The spec gives no number. It's 3 mm, as tactile graphics
-  guidelines usually ask, and `--gap` changes it. None of the sizes has been tried on real swell
-  paper, or by a blind reader.
-- **What does "exactly once in the key" count?** The key's entries. The label 7 heads one entry,
-  though the same cells may turn up in the words beside a label, as in "aisle 7".
-- **Should a diagonal aisle be drawn with fewer steps than it's listed with?** Each step gets room for
-  a label, so five diagonal aisles take 4 sheets in 1 m steps, 39 in 25 cm steps and 247 in 10 cm
-  steps. Merging steps would save sheets, but would move their sides farther.
-- **Should the search for textures try harder?** It never goes back on a choice, so it can refuse a
-  store that seven textures would do for. That happened to 12 of 30 stores with 30 departments
-  scattered over 280 touching bays, and to none with 20 over 160. A full search could be slow.
-- **Should a gap that's too narrow to walk through feel different from a walkway?** The map may draw
-  it just as wide, and always does beside a squared-off fixture. Only the description tells them apart.
-
 ## Rules that must always hold
 1. Braille is always the size that my fingers know, however big the store or small the paper.
 2. Two raised marks that aren't joined are never closer than the minimum gap.
@@ -35,6 +18,10 @@
 14. A walkway is drawn as a walkway, whatever the order of my list.
 
 ## Other rules that a user would notice
+- All the floor that's left free of aisles, counters and obstacles is where you'd walk. An aisle is
+  the shelving, and not the lane beside it.
+- "Exactly once in the key" counts the key's entries. The label 7 heads one entry, though the same
+  cells may turn up in the words beside a label, as in "aisle 7".
 - Braille has dots 1.4 mm across, and lines 10 mm apart, or more if the gap needs it. It has no
   capitals or contractions. A character that's missing from the table is refused, and not skipped.
 - A letter that could be read as a digit gets the letter sign after a number, even with punctuation
@@ -46,6 +33,7 @@
   it, or fill in a metre or more of a dead end that's as wide as a walkway. That's measured to the
   nearest 5 cm, and even where the dead end can't be reached. So long diagonal aisles, and long
   diagonal lanes into a fixture, have to be listed as boxes or in steps.
+- Steps are drawn as they're listed, and never merged. Each gets room for a label.
 - Edges within 20 cm of each other are lined up, which removes notches and bumps that small. A
   squared-off fixture keeps its narrow slits, since they may be wider in the store.
 - No gap between places is ever closed, however narrow. One that's 60 cm or more from left to right,
@@ -69,6 +57,7 @@
   or with two letters. Where two places want one label, the first in the list gets it. Names may repeat.
 - There are seven textures, so a larger store uses some for several departments. Touching at a
   corner counts as touching. If no way is found to keep all neighbours different, the list is refused.
+  The search never goes back on a choice, so it can refuse a store that seven textures would do for.
 - Departments' names are matched whatever their case. A door's department is ignored.
 - A cell or a heading that has only spaces, of any kind, is blank. Columns that are ignored may share a
   heading, but a known heading can't be repeated. The braille table's other columns are all ignored.
