@@ -1,5 +1,13 @@
 # Notes
 
+## Open questions
+- Does turning to face the way out count as 2 metres? The ticket doesn't list it among the free turns.
+  It's free for now, since the walk has ended by then.
+- Is "within a metre" measured from my middle, or from the edge of my 60 cm square? It's from my middle
+  for now.
+- Should a listed checkout that can't be reached be refused, when another listed one can? For now I
+  pay at the other.
+
 ## Rules that must always hold
 1. Braille is always the size that my fingers know, however big the store or small the paper.
 2. Two raised marks that aren't joined are never closer than the minimum gap.
@@ -16,6 +24,10 @@
 12. A run never removes a file that an earlier run didn't save.
 13. No column that I filled in is dropped from the store's list without my being told, except my notes.
 14. A walkway is drawn as a walkway, whatever the order of my list.
+15. A route never sends me through anything, or through a gap or a door under 60 cm.
+16. Following the steps exactly takes me to every stop, the checkout and the way out, and the trail goes
+    the same way.
+17. With a trail, the sheets still keep every rule that they keep without one.
 
 ## Other rules that a user would notice
 - All the floor that's left free of aisles, counters and obstacles is where you'd walk. An aisle is
@@ -65,3 +77,22 @@
   be split into cells at all, as with a stray quotation mark.
 - No length may be over 10,000 metres.
 - The output folder's parent has to exist.
+- A run of spaces inside a name on the shopping list counts as one, as it does in the store's list.
+- A list of nothing but checkouts isn't empty: I go in, pay and leave. A name that a checkout shares with
+  another kind of place means the checkout.
+- Any door can be a stop, even one under 60 cm, since I only stand at it. A store whose exits are all too
+  narrow or out of reach is refused, and I'm not sent back to an entrance.
+- I always stand on a whole centimetre, so that the steps add up exactly. A middle that falls on a half is
+  rounded toward the left wall or the front.
+- A fixture's sides are those of its squared-off shape, and my middle is never beyond a side's ends. The
+  route keeps to the squared shapes, so it doesn't use what the description calls a slanted walkway.
+- I never go out and in again. Where entrances lead to separate parts of the floor, "the longest side that
+  I can get to" is judged from the entrance that I use. If each stop can be reached, but not all from one
+  entrance, the refusal quotes the first that can't be reached along with those before it.
+- Refusals come in this order: an empty list, an unknown name, no way in, a stop, the checkout, no way out.
+- With over 12 stops, the order is my list's or else always the nearest stop next, whichever is shorter.
+- A step passes a fixture if I walk some way alongside it, a metre or less from my middle, even if it's
+  behind another. It's named once for each hand, where I first draw level, and the nearer comes first.
+- The trail is a thin line with beads, and its mark is a disc 6 mm across. It starts and ends just inside
+  the doors, and doesn't show which way I go. Stretches on one line are drawn as one, and stops at one spot
+  share a mark. Lining up edges can also merge those that are within 20 cm of each other.
