@@ -46,6 +46,10 @@ pub fn Place.is_too_close_to_pass(self, other: Place) -> Bool {
 
 pub data Store { name: Text, floor: Rect, departments: List<Text>, places: List<Place> }
 
+pub fn Store.positions_where(self, is_wanted: fn(Place) -> Bool) -> List<Size> {
+  List.filled_by(@places.size, at => Size(at)).filter(at => is_wanted(@places[at]))
+}
+
 pub fn Store.walls(self) -> List<Rect> { Side.all.map(side => side.of(@floor)) }
 
 pub fn wall_holding(floor: Rect, opening: Rect) -> Side? {
