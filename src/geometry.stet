@@ -9,6 +9,16 @@ pub fn Axis.other(self) -> Axis {
 
 pub data Point { x: Int, y: Int }
 
+pub fn Point.on(axis: Axis, along: Int, across: Int) -> Point {
+  if axis is :x { Point { x: along, y: across } } else { Point { x: across, y: along } }
+}
+
+pub fn Point.along(self, axis: Axis) -> Int {
+  if axis is :x { @x } else { @y }
+}
+
+pub fn Point.bounds(self) -> Rect { Rect.between(self, self) }
+
 // A stretch of one axis, which includes both its ends.
 pub data Span { low: Int, high: Int } where low <= high
 

@@ -1,6 +1,6 @@
 // The store, as its list describes it. Lengths are in millimetres. Seen from outside the front
 // wall, x runs to the right from the left wall, and y runs from the front wall to the back.
-import ./geometry { Axis, Rect, Segment, Span }
+import ./geometry { Axis, Point, Rect, Segment, Span }
 import ./region { Region }
 
 // A shopper is taken to need this much room to walk between two things.
@@ -27,6 +27,19 @@ pub fn Side.of(self, rect: Rect) -> Rect {
   span = rect.along(@axis)
   at = if @is_high { span.high } else { span.low }
   Rect.on(@axis, Span { low: at, high: at }, rect.along(@axis.other()))
+}
+
+pub table opposite(side: Side) -> Side {
+  :left  => :right
+  :right => :left
+  :front => :back
+  :back  => :front
+}
+
+// Where you'd be after walking this far toward that side of the store.
+pub fn Side.walk(self, from: Point, distance: Int) -> Point {
+  change = if @is_high { distance } else { -distance }
+  Point.on(@axis, from.along(@axis) + change, from.along(@axis.other()))
 }
 
 pub data Place {
