@@ -29,6 +29,13 @@ pub fn Side.of(self, rect: Rect) -> Rect {
   Rect.on(@axis, Span { low: at, high: at }, rect.along(@axis.other()))
 }
 
+pub table Side.toward(axis: Axis, is_high: Bool) -> Side {
+  :x | false => :left
+  :x | true  => :right
+  :y | false => :front
+  :y | true  => :back
+}
+
 pub table opposite(side: Side) -> Side {
   :left  => :right
   :right => :left
