@@ -1,5 +1,6 @@
 // Plans a shopping trip: in by an entrance, to each stop, to a checkout and out again.
 import ./lanes { Area, find_areas }
+import ./ordering { orders_to_try }
 import ./paths { Arrival, Paths, Start, Stretch }
 import ./problem { Problem }
 import ./shopping { ShoppingList }
@@ -18,7 +19,7 @@ pub fn Route.length(self) -> Int {
 }
 
 pub fn Route.plan(store: Store, list: ShoppingList) -> Route {
-  plans = trips_for(store, list).map(trip => best_plan(store, trip.spots, list.stops.size))
+  plans = trips_for(store, list).flat_map(trip => plans_for(store, trip.spots, list.stops.size))
   (plans.min_by(plan => plan.cost) else panic("a list with no trip is refused")).route
 }
 
@@ -89,9 +90,12 @@ fn Stage.is_in(self, store: Store, area: Area) -> Bool {
 
 data Plan { route: Route, cost: Int }
 
-fn best_plan(store: Store, stages: [List<Spot>], stop_count: Size) -> Plan {
+fn plans_for(store: Store, stages: [List<Spot>], stop_count: Size) -> List<Plan> {
   points = stages.map(spots => spots.map(spot => spot.point))
-  plan_in_order(Paths.new(store, points.flatten()), stages, stop_count)
+  paths = Paths.new(store, points.flatten())
+  orders_to_try(paths, points, stop_count).map(order => {
+    plan_in_order(paths, order.map(at => copy stages[at]), stop_count)
+  })
 }
 
 // The cheapest walk that stands at one spot of each stage in turn.

@@ -1,4 +1,6 @@
-import ./samples { shop }
+import random
+import ./pacing
+import ./samples { cramped, shop, some_names }
 
 const way_in = "entrance,In,,1,0,2,0,"
 
@@ -61,4 +63,49 @@ test "where entrances lead to separate parts of the floor, the whole trip is in 
   expect outcome(rows, "Nuts") == "Far, Nuts, Far: 12800"
   expect outcome(rows, "Tea\nJam")
     == `"Jam" can't be reached from the entrance that the rest of your list needs`
+}
+
+fn cost_of(route: Route) -> Int {
+  route.length() + 2000 * route.legs.sum(leg => max(leg.stretches.size - 1, 0))
+}
+
+test "a route costs what the best one does when it's paced out, or else there's none" (seed: u32) {
+  set_time_limit(120s)
+  store = cramped(seed)
+  names = some_names(store, seed, 4)
+  best = pacing.least_cost(store, names)
+  route = Route.plan(store, ShoppingList.read(names.join("\n"), store)) catch _ {
+    expect best is none
+    return
+  }
+
+  expect best == cost_of(route)
+}
+
+// Bays along the back wall, at these distances from the left in decimetres, and a list of them all.
+// You stand on one line for them and for both doors, so no walk has a turn that counts.
+fn along_the_back(positions: [Int]) -> Int {
+  rows = positions.map(x => "counter,Bay {x},,{x / 10}.{x % 10},9.98,0.1,0.02,")
+  doors = "entrance,In,,0,9.38,0,0.6,\nexit,Out,,20,9.38,0,0.6,"
+  cost_of(planned("{doors}\n{rows.join("\n")}", positions.map(x => "Bay {x}").join("\n")))
+}
+
+test "a long list in a poor order is put in a better one" (seed: u32) {
+  var positions = List.filled_by(each(8, 13, 30), at => 10 + 6 * at), rng = random.new(seed)
+  rng.shuffle(edit positions)
+  expect along_the_back(positions) == 19_400
+}
+
+// Hatches in the front wall, at these distances from the left in decimetres. You come in 4 metres
+// from the left and go out at 19, so going to the nearest first leaves one at 0 until last.
+fn along_the_front(positions: [Int]) -> Int {
+  rows = positions.map(x => "door,Hatch {x},,{x / 10}.{x % 10},0,0.6,0,")
+  doors = "entrance,In,,3,0,2,0,\nexit,Out,,18,0,2,0,"
+  cost_of(planned("{doors}\n{rows.join("\n")}", positions.map(x => "Hatch {x}").join("\n")))
+}
+
+test "12 stops get the best order, and 13 get no worse than the list's" {
+  onward = List.filled_by(12, at => 50 + 10 * at)
+  expect along_the_front(onward[..11] + [0]) == 3700 + 18_700
+  expect along_the_front([0] + onward) == 3700 + 18_700
 }

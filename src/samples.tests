@@ -100,6 +100,46 @@ pub fn lined_up(seed: Int) -> Store {
   with_rows_that_fit(50_000, 50_000, rows)
 }
 
+// A small store of boxes and Ls on a grid of 20 cm, with several doors. Many places share a name.
+pub fn cramped(seed: Int) -> Store {
+  var rng = random.new(seed)
+  size = 20 * rng.between(14, 22)
+  rows = List.filled_by(14, number => {
+    (x, y) = (20 * rng.below(size / 20 - 3), 20 * rng.below(size / 20 - 3))
+    if number < 4 {
+      kind = ["entrance", "exit", "door"][if number == 0 { 0 } else { rng.below(3) }]
+      (wall, width) = (metres(rng.below(2) * size), metres(20 * rng.between(2, 6)))
+      box = if rng.chance(0.5) {
+        "{metres(x)},{wall},{width},0"
+      } else {
+        "{wall},{metres(y)},0,{width}"
+      }
+
+      return "{kind},Door {number},,{box},"
+    }
+
+    name = if rng.chance(0.2) { "Checkout {rng.below(2)}" } else { "Shelf {rng.below(7)}" }
+    (right, back) = (x + 20 * rng.between(1, 5), y + 20 * rng.between(1, 5))
+    corners: List<(Int, Int)> = if min(right - x, back - y) > 20 and rng.chance(0.3) {
+      [(x, y), (right, y), (right, y + 20), (x + 20, y + 20), (x + 20, back), (x, back)]
+    } else {
+      [(x, y), (right, y), (right, back), (x, back)]
+    }
+
+    "counter,{name},,,,,,{corners.map(((a, b)) => "{metres(a)} {metres(b)}").join(";")}"
+  })
+
+  with_rows_that_fit(size, size, rows)
+}
+
+// Up to `count` different names of the store's places.
+pub fn some_names(store: Store, seed: Int, count: Int) -> List<Text> {
+  var names = Set.of(store.places.map(place => copy place.name)).keys(), rng = random.new(seed)
+  rng.shuffle(edit names)
+  names.truncate(count)
+  names
+}
+
 // Corners in order around a middle, which make bays, spikes and curves. Each number is in
 // 0..=reach.
 pub fn star(edit rng: random.Rng, reach: Int) -> List<(Int, Int)> {
