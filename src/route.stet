@@ -3,6 +3,7 @@ import ./lanes { Area, find_areas }
 import ./ordering { orders_to_try }
 import ./paths { Arrival, Paths, Start, Stretch }
 import ./problem { Problem }
+import ./rehearsal { is_complete, is_safe, never_collides }
 import ./shopping { ShoppingList }
 import ./spots { Spot, spots_at }
 import ./store { Kind, Place, Store, narrowest_walkway }
@@ -19,8 +20,16 @@ pub fn Route.length(self) -> Int {
 }
 
 pub fn Route.plan(store: Store, list: ShoppingList) -> Route {
+  claim if succeeds { is_safe(result, store) and is_complete(result, list, store) }
+  claim if succeeds { never_collides(result, store) }
+
   plans = trips_for(store, list).flat_map(trip => plans_for(store, trip.spots, list.stops.size))
-  (plans.min_by(plan => plan.cost) else panic("a list with no trip is refused")).route
+  best = plans.min_by(plan => plan.cost) else panic("a list with no trip is refused")
+  if not is_safe(best.route, store) or not is_complete(best.route, list, store) {
+    panic("the route failed its rehearsal")
+  }
+
+  best.route
 }
 
 // The places that will do for one stage of the trip, and what to say if none can be reached.
