@@ -22,11 +22,12 @@ pub fn find_lanes(store: Store, points: [Point]) -> List<Lane> {
   room = store.floor.grown(-elbow_room)
   fixtures = store.places.filter(place => not place.kind.is_door)
   blocks = fixtures.flat_map(place => place.region.parts.map(part => part.grown(elbow_room)))
+  borders = blocks + [room]
 
   var found = List<Lane>()
   for axis in Axis.all {
     sides = Side.all.filter(side => side.axis != axis)
-    skirts = (blocks + [room]).flat_map(block => sides.map(side => side.of(block)))
+    skirts = borders.flat_map(border => sides.map(side => side.of(border)))
     seeds = skirts + points.map(point => point.bounds())
     in_order = blocks.sorted_by(block => block.along(axis).low)
     for across, on_line in seeds.group_by(seed => seed.along(axis.other()).low) {

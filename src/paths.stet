@@ -94,6 +94,8 @@ data Search { found: graph.ShortestPaths, spent: Int }
 fn Paths.search(self, starts: [Start], goals: [Point], until: Until) -> Search {
   spent = starts.map(start => start.cost).min() else panic("there's somewhere to start")
   var search = graph.Search.new(@network.graph.node_count)
+
+  // allow(slow-guard): checking the starts takes no longer than listing them.
   search.start(starts.flat_map(start => Axis.all.map(axis => {
     graph.Step { to: node_at(@number_of(start.point), axis), cost: u32(start.cost - spent) }
   })))
