@@ -1,11 +1,13 @@
-// Everything that's made for one store: the map, its key and the description.
+// Everything that's made for one store: the map, its key, the description and any directions.
 import ./braille { Code }
 import ./description
+import ./directions
 import ./inspection { find_fault }
 import ./key { Key }
 import ./key_sheets
 import ./legend { Legend }
 import ./map { Drawing }
+import ./route { Route }
 import ./sheet { MinimumGap, Paper, Sheet }
 import ./store { Store }
 
@@ -15,9 +17,16 @@ pub data Atlas {
   key_sheets: List<Sheet>,
   key_text: Text,
   description: Text,
+  directions: Text?,
 }
 
-pub fn Atlas.new(store: Store, code: Code, paper: Paper, gap: MinimumGap) -> Atlas {
+pub fn Atlas.new(
+  store: Store,
+  code: Code,
+  paper: Paper,
+  gap: MinimumGap,
+  route: Route? = none,
+) -> Atlas {
   claim if succeeds {
     find_fault(store, result.legend.labels, result.drawing, result.key_sheets, code, gap) is none
   }
@@ -33,5 +42,12 @@ pub fn Atlas.new(store: Store, code: Code, paper: Paper, gap: MinimumGap) -> Atl
   }
 
   text = description.describe(store, legend, drawing, paper)
-  Atlas { legend, drawing, key_sheets: sheets, key_text: key.plain_text(), description: text }
+  Atlas {
+    legend,
+    drawing,
+    key_sheets: sheets,
+    key_text: key.plain_text(),
+    description: text,
+    directions: route.map(walk => directions.write(walk, store, legend.labels)),
+  }
 }

@@ -5,6 +5,7 @@ import io
 import system
 import ./atlas { Atlas }
 import ./description
+import ./directions
 import ./key
 import ./sheet { Sheet, is_title_of }
 import ./svg
@@ -29,6 +30,7 @@ pub fn save(made: Atlas, folder: Path, inputs: [Path]) {
     add_sheets(edit tree, "key", made.key_sheets)
     tree.add_file("key.txt", add => add(made.key_text))
     tree.add_file("description.txt", add => add(made.description))
+    if made.directions is some(text) { tree.add_file("route.txt", add => add(text)) }
   }) catch e {
     fail NotSaved { message: "{e}" }
   }
@@ -58,6 +60,7 @@ fn find_foreign_file(folder: Path, inputs: [Path]) -> Text? {
 fn is_ours(name: Str, path: Path) -> Bool {
   if name == "key.txt" { return key.is_plain_text(read(path)) }
   if name == "description.txt" { return description.is_description(read(path)) }
+  if name == "route.txt" { return directions.is_directions(read(path)) }
   (kind, some(rest)) = name.cut('-') else return false
   digits = rest.strip_suffix(".svg") else return false
   number = digits.to_u64() else return false

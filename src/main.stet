@@ -1,15 +1,19 @@
-// raised-map STORE BRAILLE --out FOLDER
+// raised-map STORE BRAILLE --out FOLDER [--visit LIST]
 //
-// Reads the two lists, and saves the map, its key and the description in one folder.
+// Reads the two lists, and saves the map, its key and the description in one folder. With a
+// shopping list, it also plans a route, and saves its steps.
 import cli
 import io
 import system
 import ./atlas { Atlas }
 import ./braille { Code }
+import ./directions
 import ./folder
 import ./listing
 import ./problem { Problem }
+import ./route { Route }
 import ./sheet { MinimumGap, Paper, Sheet }
+import ./shopping { ShoppingList }
 
 type Millimetres = Decimal(1) where 2 <= it <= 6, "must be from 2 to 6 millimetres"
 
@@ -20,6 +24,7 @@ data Options {
   out: cli.File,         // the folder to save them in
   paper: Paper = :a4,    // the size of the sheets
   gap: Millimetres = 3,  // the least space between raised marks, in millimetres
+  visit: cli.File?,      // a shopping list to plan a route for, with a place on each line
 }
 
 Options is cli.Cli {
@@ -27,7 +32,8 @@ Options is cli.Cli {
   braille as "BRAILLE",
   out as "-o --out FOLDER",
   paper as "--paper",
-  gap as "--gap MM"
+  gap as "--gap MM",
+  visit as "--visit LIST"
 }
 
 // Each holds the message for the user.
@@ -41,17 +47,27 @@ fn read_input<T: Owned>(file: cli.File, parse: fn(Str) -> T fails Problem) -> T 
 fn run(options: Options) {
   store = read_input(options.store, text => listing.read_store(text))
   code = read_input(options.braille, text => Code.read(text))
-  made = Atlas.new(store, code, options.paper, MinimumGap(options.gap.units)) catch e {
+  var inputs: List<Path> = [options.store.path(), options.braille.path()], route: Route? = none
+  if options.visit is some(list) {
+    inputs.push(list.path())
+    route = read_input(list, text => Route.plan(store, ShoppingList.read(text, store)))
+  }
+
+  made = Atlas.new(store, code, options.paper, MinimumGap(options.gap.units), route) catch e {
     fail Failure.no_map(e.message)
   }
 
-  folder.save(made, options.out.path(), [options.store.path(), options.braille.path()]) catch e {
+  folder.save(made, options.out.path(), inputs) catch e {
     fail Failure.not_saved("couldn't save to {options.out.text()}: {e.message}")
   }
 
-  Console.print(
-    "Saved {counted(made.drawing.sheets, "map")}, {counted(made.key_sheets, "key")}, key.txt and description.txt."
-  )
+  sheets = "{counted(made.drawing.sheets, "map")}, {counted(made.key_sheets, "key")}"
+  if route is some(walk) {
+    Console.print("Saved {sheets}, key.txt, description.txt and route.txt.")
+    Console.print(directions.summary(walk, store))
+  } else {
+    Console.print("Saved {sheets}, key.txt and description.txt.")
+  }
 }
 
 fn counted(sheets: [Sheet], kind: Str) -> Text {

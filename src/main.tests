@@ -377,3 +377,103 @@ test "rows that meet end to end stay apart, and the front one comes first" with 
       ]
   })
 }
+
+const two_checkouts = """
+  store,Shop,,0,0,14,12,
+  entrance,Way in,,1,0,2,0,
+  exit,Way out,,11,0,2,0,
+  aisle,Tea,Grocery,3,4,1,5,
+  aisle,Soup,Grocery,6,4,1,5,
+  counter,Deli,Fresh,4,11,6,1,
+  counter,Checkout 1,,5,1,1,2,
+  counter,Checkout 2,,9,1,1,2,
+  """
+
+const tight_squeeze = """
+  store,Shop,,0,0,10,8,
+  entrance,Way in,,1.3,0,2,0,
+  aisle,Cans,,0,3,2,1,
+  aisle,Jars,,2.6,3,5.4,1,
+  counter,Deli,,0.3,7,4,1,
+  """
+
+const two_fruit_stands = """
+  store,Shop,,0,0,12,10,
+  entrance,Way in,,1,0,2,0,
+  exit,Way out,,12,6,0,2,
+  counter,Milk,Dairy,0,2,1,6,
+  obstacle,Pillar,,1,4.4,0.5,0.8,
+  counter,Fruit,,8,1,2,1,
+  counter,Fruit,,6,8,2,1,
+  """
+
+fn visit(rows: Str, list: Str) -> CommandResult {
+  write_file("store", "kind,name,department,x,y,width,depth,corners\n{rows}")
+  write_file("list", list)
+  run_command("store english --out map --paper a3 --visit list")
+}
+
+fn routed(summary: Str) -> CommandResult {
+  files = "Saved 1 map sheet, 1 key sheet, key.txt, description.txt and route.txt."
+  CommandResult { stdout: "{files}\nThe route is {summary}.\n" }
+}
+
+test "a shopping list gets the shortest way round" with scenarios {
+  with_tool(() => {
+    expect visit(two_checkouts, "Soup\nDeli\nTea\n") == routed(
+      "30.8 metres: Way in, then Tea, then Soup, then Deli, then Checkout 2, then Way out"
+    )
+    expect visit(two_checkouts, "checkout 1\n\n  TEA \ntea\n")
+      == routed("22.4 metres: Way in, then Tea, then Checkout 1, then Way out")
+    expect visit(two_fruit_stands, "Fruit\nMilk\n")
+      == routed("19.2 metres: Way in, then Milk, then Fruit, then Way out")
+    expect saved("map/route.txt").contains("\nStop 2: Fruit, label F U, is ")
+  })
+}
+
+test "a route goes through a gap of 60 cm, and around one of 59" with scenarios {
+  with_tool(() => {
+    expect visit(tight_squeeze, "Deli\n") == routed("12.8 metres: Way in, then Deli, then Way in")
+    expect visit(tight_squeeze.replace("2.6,3,5.4", "2.59,3,5.41"), "Deli\n")
+      == routed("36.8 metres: Way in, then Deli, then Way in")
+  })
+}
+
+test "without a list, nothing is left of an earlier route" with scenarios {
+  with_tool(() => {
+    expect visit(two_checkouts, "Soup\nDeli\nTea\n").exit_code == 0
+    for folder in ["map", "fresh"] {
+      expect run_command("store english --out {folder} --paper a3") == CommandResult {
+        stdout: "Saved 1 map sheet, 1 key sheet, key.txt and description.txt.\n",
+      }
+    }
+
+    expect read_file("map/route.txt") is none
+    for name in map_files { expect saved("map/{name}") == saved("fresh/{name}") }
+  })
+}
+
+test "a list that's refused saves nothing" with scenarios {
+  with_tool(() => {
+    cut_off = tight_squeeze.replace("0,3,2,1", "0,3,4,1").replace("2.6,3,5.4", "4.5,4.5,5.5")
+    expect visit(cut_off, "Cans\nDeli\n") == failure(1, `list: "Deli" can't be reached`)
+    unknown = failure(1, `list: the store has no place called "Coffee"`)
+    expect visit(two_checkouts, "Tea\nCoffee\n") == unknown
+    expect visit(cut_off, "Deli\nCoffee\n") == unknown
+    expect visit(two_checkouts, "\n") == failure(1, "list: the shopping list is empty")
+    expect run_command("store english --out map --visit lost")
+      == failure(2, "lost: no such file or folder")
+    expect (map_files + ["route.txt"]).all(name => read_file("map/{name}") is none)
+  })
+}
+
+test "a route.txt of your own is spared, even if it's laid out like a map's" with scenarios {
+  with_tool(() => {
+    mine = each("Tea\n", "Route.\nShop.\nTurns and hands are your own, so take the 14 bus.\n")
+    write_file("map/route.txt", mine)
+    refusal = failure(3, "couldn't save to map: it holds route.txt, which isn't part of a map")
+    expect visit(two_checkouts, "Tea") == refusal
+    expect run_command("store english --out map") == refusal
+    expect saved("map/route.txt") == mine
+  })
+}
