@@ -1,6 +1,6 @@
 // The second step in simplifying: edges that nearly line up are made to. That evens out a ragged
 // row of shelf ends, and smooths away notches and bumps that would only confuse a finger.
-import ./geometry { Axis, Rect, Span, edges_along }
+import ./geometry { Axis, Point, Rect, Span, edges_along }
 import ./region { Region }
 import ./store { Place, Store }
 
@@ -9,8 +9,7 @@ pub const tolerance = 200
 
 // No gap between two places, or between a place and a wall, is closed, however narrow it is.
 pub fn simplified(store: Store) -> Store {
-  owners = store.places.flat_map(place => kept_apart(place)) + store.walls().map(wall => [wall])
-  (across, along) = moves_for(owners)
+  (across, along) = moves_for(owners_in(store))
 
   var simple = store
   simple.floor = moved(store.floor, across, along)
@@ -20,6 +19,17 @@ pub fn simplified(store: Store) -> Store {
   }
 
   simple
+}
+
+// Where points on the store's floor go, so as to keep their places among the lined-up edges.
+pub fn carried_along(store: Store, points: [Point]) -> List<Point> {
+  if points.is_empty() { return [] }
+  (across, along) = moves_for(owners_in(store))
+  points.map(point => Point { x: across.carry(point.x), y: along.carry(point.y) })
+}
+
+fn owners_in(store: Store) -> List<List<Rect>> {
+  store.places.flat_map(place => kept_apart(place)) + store.walls().map(wall => [wall])
 }
 
 // A crack in a squared-off shape may be all that's left of a slanted walkway, so each of its parts
@@ -47,6 +57,7 @@ fn moves_for(owners: [List<Rect>]) -> (Moves, Moves) {
 // Where each edge on one axis goes.
 type Moves { edges: List<Int>, targets: List<Int> }
   claim @targets.size == @edges.size
+  claim every i in 0..@edges.size { @targets[i] <= @edges[i] }
   claim every j in 0..@edges.size {
     every i in 0..j { @edges[i] <= @edges[j] and @targets[i] <= @targets[j] }
   }
@@ -74,6 +85,20 @@ fn Moves.apply(self, span: Span) -> Span {
 
 fn Moves.target_of(self, edge: Int) -> Int {
   @targets[@edges.partition_point(other => other < edge)]
+}
+
+// A point stays where it is, unless the next edge comes past it and takes it along.
+fn Moves.carry(self, at: Int) -> Int {
+  // It never changes sides of an edge.
+  claim every i in 0..@edges.size {
+    if at <= @edges[i] { result <= @targets[i] }
+  }
+
+  claim every i in 0..@edges.size {
+    if @edges[i] < at { @targets[i] <= result }
+  }
+
+  min(at, @target_of(at))
 }
 
 fn moved(rect: Rect, across: Moves, along: Moves) -> Rect {

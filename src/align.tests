@@ -53,3 +53,9 @@ test "a slit that's really so narrow is smoothed away" {
   slit = "counter,A,,,,,,1 1; 2 1; 2 2; 2.1 2; 2.1 1; 5 1; 5 3; 1 3"
   expect parts_of(slit) == [[Rect.at(1000, 1000, 4000, 2000)]]
 }
+
+test "a spot near the end of a side stays beside it, when that end is lined up" {
+  store = shop("aisle,A,,1,2,1,5,\naisle,B,,4,2,1,5.2,")
+  expect carried_along(store, [Point { x: 3700, y: 7100 }, Point { x: 3700, y: 7500 }])
+    == [Point { x: 3700, y: 7000 }, Point { x: 3700, y: 7500 }]
+}

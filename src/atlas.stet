@@ -10,6 +10,7 @@ import ./map { Drawing }
 import ./route { Route }
 import ./sheet { MinimumGap, Paper, Sheet }
 import ./store { Store }
+import ./trail { Trail }
 
 pub data Atlas {
   legend: Legend,
@@ -32,7 +33,8 @@ pub fn Atlas.new(
   }
 
   legend = Legend.new(store, code)
-  drawing = map.draw(store, legend, code, paper, gap)
+  trail = trail_of(route)
+  drawing = map.draw(store, legend, code, paper, gap, trail)
   key = Key.new(store, legend, drawing)
   sheets = key_sheets.draw(key, store.name, code, paper, gap)
 
@@ -51,3 +53,5 @@ pub fn Atlas.new(
     directions: route.map(walk => directions.write(walk, store, legend.labels)),
   }
 }
+
+fn trail_of(route: Route?) -> Trail { route.map(walk => Trail.of(walk)) else Trail {} }

@@ -93,7 +93,9 @@ fn is_misspelled(line: Writing, code: Code) -> Bool {
 
 // Walls and outlines may meet, and `ways` judges where. Any other mark keeps to its own kind.
 fn may_join(a: Ink, b: Ink) -> Bool {
-  a == b or a is :wall | :outline(_) and b is :wall | :outline(_)
+  a == b
+    or a is :wall | :outline(_) and b is :wall | :outline(_)
+    or a.is_of_trail() and b.is_of_trail()
 }
 
 // Every label is on the map and once in the key, and there are no others in either.

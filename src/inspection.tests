@@ -2,8 +2,9 @@ import ./atlas { Atlas }
 import ./key { Key }
 import ./key_sheets
 import ./legend { Legend }
-import ./samples { english, jumbled, shop, strewn }
+import ./samples { cramped, english, jumbled, shop, some_route, strewn }
 import ./sheet { MinimumGap, Paper }
+import ./tiles { TiledFloor }
 
 const two_aisles = "aisle,Aisle 1,Tea,3,2,1,5,\naisle,Aisle 2,Jam,6,2,1,5,"
 
@@ -23,6 +24,21 @@ test "any store passes, on any paper" (seed: u32, paper: Paper, gap: MinimumGap)
 test "a store of slanted shapes passes" (seed: u32, paper: Paper, gap: MinimumGap) {
   store = jumbled(seed, 60)
   made = Atlas.new(store, english(), paper, gap)
+  expect find_fault(store, made.legend.labels, made.drawing, made.key_sheets, english(), gap)
+    is none
+}
+
+test "a map with a trail passes, on any paper" (seed: u32, paper: Paper, gap: MinimumGap) {
+  set_time_limit(120s)
+  store = match each(0..4) {
+    0 => strewn(seed, 40)
+    1 => jumbled(seed, 60)
+    2 => cramped(seed)
+    else => TiledFloor.new(seed).store(600)
+  }
+
+  route = some_route(store, seed, 8) else return
+  made = Atlas.new(store, english(), paper, gap, route)
   expect find_fault(store, made.legend.labels, made.drawing, made.key_sheets, english(), gap)
     is none
 }

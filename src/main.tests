@@ -237,9 +237,12 @@ test "with notes and no departments, nothing has a texture" with scenarios {
   })
 }
 
-// The x of each end of each line in a place's outline. Places count from 1.
-fn outline_xs(sheet: Str, place: Int) -> List<Int> {
-  sheet.lines().filter(line => line.contains("'outline place-{place}'")).flat_map(line => {
+// Places count from 1.
+fn outline_xs(sheet: Str, place: Int) -> List<Int> { line_xs(sheet, "outline place-{place}") }
+
+// The x of each end of each line with this class.
+fn line_xs(sheet: Str, class: Str) -> List<Int> {
+  sheet.lines().filter(line => line.starts_with("<line class='{class}'")).flat_map(line => {
     [_, _, _, x1, _, _, _, x2, ..] = line.split('\'').list() else panic("it's a line")
     [x1, x2].map(x => x.to_int() else panic("it's a number"))
   })
@@ -439,6 +442,18 @@ test "a route goes through a gap of 60 cm, and around one of 59" with scenarios 
   })
 }
 
+test "the trail goes between Cans and Jars if you do, and otherwise around Jars" with scenarios {
+  with_tool(() => {
+    (jars_row, goes_between) = each(("2.6,3,5.4", true), ("2.59,3,5.41", false))
+    expect visit(tight_squeeze.replace("2.6,3,5.4", jars_row), "Deli").exit_code == 0
+    sheet = saved("map/map-1.svg")
+    (cans, jars) = (outline_xs(sheet, 2), outline_xs(sheet, 3))
+    rightmost = line_xs(sheet, "trail").max() else panic("there's a trail")
+    expect cans.all(x => x < rightmost) and jars.all(x => (rightmost < x) == goes_between)
+    expect sheet.count("class='trail stop'") == 1
+  })
+}
+
 test "without a list, nothing is left of an earlier route" with scenarios {
   with_tool(() => {
     expect visit(two_checkouts, "Soup\nDeli\nTea\n").exit_code == 0
@@ -448,7 +463,7 @@ test "without a list, nothing is left of an earlier route" with scenarios {
       }
     }
 
-    expect read_file("map/route.txt") is none
+    expect read_file("map/route.txt") is none and not saved("map/map-1.svg").contains("trail")
     for name in map_files { expect saved("map/{name}") == saved("fresh/{name}") }
   })
 }

@@ -1,6 +1,7 @@
 // Draws the map's sheets, with the front of the store nearest the reader.
 import graph
 import ./align
+import ./beads
 import ./braille { Code }
 import ./geometry { Axis, Point, Rect, Span }
 import ./labels { Label }
@@ -11,6 +12,7 @@ import ./patterns
 import ./sheet { Ink, MinimumGap, Paper, Sheet, Stroke, Writing, sheet_title }
 import ./store { Place, Side, Store }
 import ./textures { Texture }
+import ./trail { Trail }
 
 // The sheets are in reading order, as they'd lie on a table: the back of the store comes first.
 pub data Drawing {
@@ -19,10 +21,18 @@ pub data Drawing {
   floors: List<Rect>,  // the part of each sheet that's inside the store's walls
 }
 
-pub fn draw(real: Store, legend: Legend, code: Code, paper: Paper, gap: MinimumGap) -> Drawing {
+pub fn draw(
+  real: Store,
+  legend: Legend,
+  code: Code,
+  paper: Paper,
+  gap: MinimumGap,
+  real_trail: Trail = Trail {},
+) -> Drawing {
   store = align.simplified(real)
-  (across, along) =
-    (Strip.new(store, legend.labels, gap, :x), Strip.new(store, legend.labels, gap, :y))
+  trail = Trail { ..real_trail, corners: align.carried_along(real, real_trail.corners) }
+  across = Strip.new(store, legend.labels, gap, :x, trail)
+  along = Strip.new(store, legend.labels, gap, :y, trail)
   layout = Layout.new(across, along, paper, gap)
 
   var drawing = Drawing { columns: layout.columns.size, sheets: [], floors: [] }
@@ -32,8 +42,10 @@ pub fn draw(real: Store, legend: Legend, code: Code, paper: Paper, gap: MinimumG
       var sheet = Sheet.headed(layout.page, title, store.name, code)
       view = View { area: layout.map_area, column, row }
       draw_view(edit sheet, view, store, legend, gap)
+      floor = view.show(store.floor) else panic("every sheet shows some of the store")
+      draw_trail(edit sheet, view, trail, floor, gap)
       drawing.sheets.push(sheet)
-      drawing.floors.push(view.show(store.floor) else panic("every sheet shows some of the store"))
+      drawing.floors.push(floor)
     }
   }
 
@@ -62,6 +74,17 @@ fn View.show(self, rect: Rect) -> Rect? {
   left = @area.x.low + (@area.x.length() - @column.length()) / 2 + @column.before
   bottom = @area.y.low + @row.after + @row.ruler.length()
   Rect.at(left + x.low, bottom - y.high, x.length(), y.length())
+}
+
+fn View.show_point(self, point: Point) -> Point? {
+  shown = try @show(point.bounds())
+  Point { x: shown.x.low, y: shown.y.low }
+}
+
+fn draw_trail(edit sheet: Sheet, view: View, trail: Trail, floor: Rect, gap: MinimumGap) {
+  lines = trail.lines().filter_map(line => view.show(line))
+  marks = trail.marks().filter_map(mark => view.show_point(mark))
+  sheet.strokes.append(beads.thread(lines, marks, floor, gap))
 }
 
 fn draw_view(edit sheet: Sheet, view: View, store: Store, legend: Legend, gap: MinimumGap) {

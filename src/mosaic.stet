@@ -32,6 +32,7 @@ fn Mosaic.add(edit self, sheet: Sheet, tile: Tile) {
       :outline(place) => @outlines[place].push(path.bounds())
       :wall => @walls.push(path.bounds())
       :arrow => @arrows.push(path)
+      :trail | :bead | :stop => {}
       :texture_line | :texture_dot => {}  // There are too many to copy.
     }
   }

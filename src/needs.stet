@@ -8,6 +8,7 @@ import ./patterns
 import ./ruler { Need }
 import ./sheet { Ink, MinimumGap }
 import ./store { Place, Side, Store, narrowest_walkway }
+import ./trail { Trail }
 
 // An entrance or an exit has an arrowhead, which reaches this far out from the wall's line.
 pub const arrow_depth = 40
@@ -23,8 +24,15 @@ pub data Strip {
   after: Int,
 }
 
-pub fn Strip.new(store: Store, labels: [Label], gap: MinimumGap, axis: Axis) -> Strip {
-  var needs = gap_needs(lines_of(store), gap, axis)
+pub fn Strip.new(
+  store: Store,
+  labels: [Label],
+  gap: MinimumGap,
+  axis: Axis,
+  trail: Trail = Trail {},
+) -> Strip {
+  lines = lines_of(store)
+  var needs = gap_needs(lines, gap, axis)
   for at, place in store.places {
     for part in place.region.parts {
       if part.along(axis).length() == 0 { continue }
@@ -33,13 +41,22 @@ pub fn Strip.new(store: Store, labels: [Label], gap: MinimumGap, axis: Axis) -> 
     }
   }
 
+  pieces = pieces_of(trail)
+  shapes = store.places.flat_map(place => place.region.parts) + [store.floor]
+  edges = edges_along(shapes + pieces.map(piece => piece.path), axis)
+  others = pieces + lines.map(line => Piece { path: line.path, radius: Ink.wall.radius() })
+  for piece in pieces {
+    needs.append(piece.own_needs(edges, axis))
+    needs.append(piece.gap_needs(others, gap, axis))
+  }
+
   [before, after] = Side.all
       .filter(side => side.axis == axis)
       .map(side => margin(store, labels, gap, side))
     else panic("an axis has two sides")
   Strip {
     extent: store.floor.along(axis),
-    edges: edges_along(store.places.flat_map(place => place.region.parts) + [store.floor], axis),
+    edges,
     needs,
     places: store.places.map(place => place.region.bounds().along(axis)),
     before,
@@ -76,6 +93,43 @@ fn margin(store: Store, labels: [Label], gap: MinimumGap, side: Side) -> Int {
   }
 
   widest
+}
+
+// A line or a dot, and how far it's raised on each side of its middle.
+data Piece { path: Rect, radius: Int }
+
+// There may be a bead anywhere on a line. The two ends count, or a short last stretch could vanish.
+fn pieces_of(trail: Trail) -> List<Piece> {
+  ends = trail.corners.first_items(1) + trail.corners.last_items(1)
+  beaded = trail.lines() + ends.map(end => end.bounds())
+  beaded.map(path => Piece { path, radius: Ink.bead.radius() })
+    + trail.marks().map(mark => Piece { path: mark.bounds(), radius: Ink.stop.radius() })
+}
+
+// Its thickness fits between it and the next edge each way, so a cut never splits it lengthwise.
+fn Piece.own_needs(self, edges: [Int], axis: Axis) -> List<Need> {
+  middle = @path.along(axis)
+  if middle.length() > 0 { return [] }
+  at = edges.partition_point(edge => edge < middle.low)
+  [edges[at - 1], edges[at + 1]].map(edge => Need {
+    span: Span.between(middle.low, edge),
+    size: @radius,
+  })
+}
+
+// It keeps the gap from whatever it doesn't touch.
+fn Piece.gap_needs(self, others: [Piece], gap: MinimumGap, axis: Axis) -> List<Need> {
+  // Of the needs on one side with one size, the shortest implies the rest.
+  var nearest = Map<(Bool, Int), Span>()
+  for other in others {
+    between = @path.gap_to(other.path) else continue
+    if between.axis != axis { continue }
+    is_after = between.span.low == @path.along(axis).high
+    edit span = nearest.get_or_insert((is_after, @radius + gap + other.radius), between.span)
+    if between.span.length() < span.length() { span = between.span }
+  }
+
+  nearest.map(((_, size), span) => Need { span, size })
 }
 
 // A side of a fixture, a stretch of wall or a doorway.

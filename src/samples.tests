@@ -2,6 +2,8 @@
 import random
 import ./braille { Cell, Code }
 import ./listing
+import ./route { Route }
+import ./shopping { ShoppingList }
 import ./store { Store }
 
 pub const english_table: Str = embed "../examples/english.csv"
@@ -138,6 +140,17 @@ pub fn some_names(store: Store, seed: Int, count: Int) -> List<Text> {
   rng.shuffle(edit names)
   names.truncate(count)
   names
+}
+
+// A route to those of `count` names that can be reached, if there are any.
+pub fn some_route(store: Store, seed: Int, count: Int) -> Route? {
+  var list = "", found: Route? = none
+  for name in some_names(store, seed, count) {
+    found = Route.plan(store, ShoppingList.read("{list}{name}", store)) catch _ { continue }
+    list.add("{name}\n")
+  }
+
+  found
 }
 
 // Corners in order around a middle, which make bays, spikes and curves. Each number is in

@@ -28,7 +28,9 @@ pub fn Paper.page(self, orientation: Orientation) -> Rect {
 pub fn printable(page: Rect) -> Rect { page.grown(-100) }
 
 // What a stroke stands for. An outline has its place's position in the store's list.
-pub type Ink = wall | outline(Size) | arrow | texture_line | texture_dot
+pub type Ink = wall | outline(Size) | arrow | texture_line | texture_dot | trail | bead | stop
+
+pub fn Ink.is_of_trail(self) -> Bool { self is :trail | :bead | :stop }
 
 // Half of a stroke's thickness.
 pub fn Ink.radius(self) -> Int {
@@ -37,6 +39,9 @@ pub fn Ink.radius(self) -> Int {
     :outline(_) | :arrow => 5
     :texture_line => 3
     :texture_dot => 10
+    :trail => 4
+    :bead => 14
+    :stop => 30
   }
 }
 

@@ -24,6 +24,6 @@ pub fn find_crowding(sheet: Sheet, gap: Int, may_join: fn(Ink, Ink) -> Bool) -> 
   none
 }
 
-fn are_crowded(a: Stroke, b: Stroke, gap: Int) -> Bool {
+pub fn are_crowded(a: Stroke, b: Stroke, gap: Int) -> Bool {
   a.path.comes_within(b.path, a.ink.radius() + gap + b.ink.radius())
 }

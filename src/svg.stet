@@ -31,6 +31,8 @@ fn class_of(ink: Ink) -> Text {
     :outline(place) => "outline place-{place + 1}"
     :arrow => "arrow"
     :texture_line | :texture_dot => "texture"
+    :trail | :bead => "trail"
+    :stop => "trail stop"
   }
 }
 
