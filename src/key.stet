@@ -10,7 +10,7 @@ import ./words { capitalized, listed }
 
 const which_way_up = "The front of the store is at the bottom of the map"
 
-pub type Symbol = label(Label) | texture(Texture) | wall | arrow
+pub type Symbol = label(Label) | texture(Texture) | wall | arrow | trail | stop
 
 pub data Entry { symbol: Symbol, meaning: Text }
 
@@ -30,6 +30,11 @@ pub fn Key.new(store: Store, legend: Legend, drawing: Drawing) -> Key {
   ]
   if store.places.any(place => place.kind is :entrance | :exit) {
     lines.push(Entry { symbol: :arrow, meaning: "Points the way through an entrance or an exit" })
+  }
+
+  if drawing.sheets.any(sheet => sheet.strokes.any(stroke => stroke.ink.is_of_trail())) {
+    lines.push(Entry { symbol: :trail, meaning: "The trail of your route" })
+    lines.push(Entry { symbol: :stop, meaning: "Marks a stop or your checkout" })
   }
 
   sections: List<Section> = [
@@ -108,5 +113,7 @@ fn Symbol.spoken(self) -> Text {
     :texture(texture) => capitalized(texture.words)
     :wall => "A thick line"
     :arrow => "An arrowhead"
+    :trail => "A thin line with beads"
+    :stop => "A large disc"
   }
 }

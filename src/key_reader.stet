@@ -6,7 +6,7 @@ import ./geometry { Rect }
 import ./sheet { Sheet, Stroke, printable }
 import ./textures { Texture }
 
-// A sample of a wall or an arrow has no texture.
+// A sample of a wall, an arrow or the trail has no texture.
 pub type Symbol = label(List<Cell>) | sample(Texture?)
 
 pub data Reading { symbol: Symbol, words: Text }

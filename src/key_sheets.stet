@@ -1,4 +1,5 @@
 // Sets the key in braille, with a sample of each symbol to the left of its meaning.
+import ./beads
 import ./braille { Code, cell_height, cell_pitch }
 import ./geometry { Point, Rect }
 import ./key { Key, Section, Symbol }
@@ -112,7 +113,8 @@ fn draw_block(edit sheet: Sheet, block: Block, corner: Point, code: Code, gap: M
 }
 
 fn draw_symbol(edit sheet: Sheet, symbol: Symbol, corner: Point, gap: MinimumGap) {
-  line = Rect.at(corner.x, corner.y, sample_width, cell_height).grown(-Ink.wall.radius())
+  room = Rect.at(corner.x, corner.y, sample_width, cell_height)
+  line = room.grown(-Ink.wall.radius())
   match symbol {
     :label(label) => {
       sheet.writing.push(Writing { corner, cells: label.cells, text: label.text, is_label: true })
@@ -124,6 +126,14 @@ fn draw_symbol(edit sheet: Sheet, symbol: Symbol, corner: Point, gap: MinimumGap
     :wall => {
       y = line.y.middle()
       sheet.strokes.push(Stroke.between(:wall, line.x.low, y, line.x.high, y))
+    }
+    :trail => {
+      (ends, y) = (room.grown(-Ink.bead.radius()).x, room.y.middle())
+      sheet.strokes.append(beads.thread([Rect.at(ends.low, y, ends.length(), 0)], [], room, gap))
+    }
+    :stop => {
+      (x, y) = (room.x.middle(), room.y.middle())
+      sheet.strokes.push(Stroke.between(:stop, x, y, x, y))
     }
     :arrow => {
       (x, y) = (line.x.middle(), line.y.low)

@@ -454,6 +454,19 @@ test "the trail goes between Cans and Jars if you do, and otherwise around Jars"
   })
 }
 
+test "both keys explain the trail and its mark" with scenarios {
+  with_tool(() => {
+    expect visit(tight_squeeze, "Deli").exit_code == 0
+    (text, sheet) = (saved("map/key.txt"), saved("map/key-1.svg"))
+    expect text.contains("\nA thin line with beads: The trail of your route.\n")
+    expect text.contains("\nA large disc: Marks a stop or your checkout.\n")
+    expect sheet.contains("<title>The trail of your route</title>")
+    expect sheet.contains("<title>Marks a stop or your checkout</title>")
+    samples = ["<line class='trail'", "<circle class='trail'", "<circle class='trail stop'"]
+    expect samples.map(element => sheet.count(element)) == [1, 3, 1]
+  })
+}
+
 test "without a list, nothing is left of an earlier route" with scenarios {
   with_tool(() => {
     expect visit(two_checkouts, "Soup\nDeli\nTea\n").exit_code == 0
