@@ -29,7 +29,15 @@ pub fn Atlas.new(
   route: Route? = none,
 ) -> Atlas {
   claim if succeeds {
-    find_fault(store, result.legend.labels, result.drawing, result.key_sheets, code, gap) is none
+    find_fault(
+      store,
+      result.legend.labels,
+      result.drawing,
+      result.key_sheets,
+      code,
+      gap,
+      trail_of(route),
+    ) is none
   }
 
   legend = Legend.new(store, code)
@@ -39,7 +47,7 @@ pub fn Atlas.new(
   sheets = key_sheets.draw(key, store.name, code, paper, gap)
 
   // A reader can't see that a map is wrong, so she's better off with none.
-  if find_fault(store, legend.labels, drawing, sheets, code, gap) is some(fault) {
+  if find_fault(store, legend.labels, drawing, sheets, code, gap, trail) is some(fault) {
     panic("the map failed its inspection: {fault}")
   }
 

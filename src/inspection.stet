@@ -12,6 +12,8 @@ import ./sheet { Ink, Sheet, Stroke, Writing, printable }
 import ./spacing { find_crowding }
 import ./store { Side, Store, wall_holding }
 import ./textures { Texture }
+import ./tracking
+import ./trail { Trail }
 import ./ways
 
 pub type Fault =
@@ -29,6 +31,7 @@ pub type Fault =
   | wrong_texture(place: Text)
   | feel_the_same(first: Text, second: Text)
   | out_of_order(first: Text, second: Text)
+  | trail_astray
 
 pub fn find_fault(
   store: Store,
@@ -37,6 +40,7 @@ pub fn find_fault(
   key: [Sheet],
   code: Code,
   gap: Int,
+  trail: Trail = Trail {},
 ) -> Fault? {
   for sheets in [drawing.sheets[..], key] {
     for sheet in sheets {
@@ -70,6 +74,8 @@ pub fn find_fault(
     doors = doorways.find_in(side, store, labels, mosaic) else return :wrong_doors(side)
     for at, opening in doors { drawn[at] = opening }
   }
+
+  if not tracking.goes_the_same_way(trail, store, mosaic) { return :trail_astray }
 
   entries = key_reader.read_entries(key, gap)
   order_fault(store, drawn, :x)

@@ -5,6 +5,7 @@ import ./legend { Legend }
 import ./samples { cramped, english, jumbled, shop, some_route, strewn }
 import ./sheet { MinimumGap, Paper }
 import ./tiles { TiledFloor }
+import ./trail { Trail }
 
 const two_aisles = "aisle,Aisle 1,Tea,3,2,1,5,\naisle,Aisle 2,Jam,6,2,1,5,"
 
@@ -39,8 +40,8 @@ test "a map with a trail passes, on any paper" (seed: u32, paper: Paper, gap: Mi
 
   route = some_route(store, seed, 8) else return
   made = Atlas.new(store, english(), paper, gap, route)
-  expect find_fault(store, made.legend.labels, made.drawing, made.key_sheets, english(), gap)
-    is none
+  (labels, trail) = (made.legend.labels, Trail.of(route))
+  expect find_fault(store, labels, made.drawing, made.key_sheets, english(), gap, trail) is none
 }
 
 test "a closed walkway is caught" {

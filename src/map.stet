@@ -19,7 +19,11 @@ pub data Drawing {
   columns: Int,
   sheets: List<Sheet>,
   floors: List<Rect>,  // the part of each sheet that's inside the store's walls
+  trail_corners: List<TrailCorner> = [],
 }
+
+// Where the trail's corner at this position was put.
+pub data TrailCorner { position: Size, sheet: Size, on_page: Point }
 
 pub fn draw(
   real: Store,
@@ -44,6 +48,11 @@ pub fn draw(
       draw_view(edit sheet, view, store, legend, gap)
       floor = view.show(store.floor) else panic("every sheet shows some of the store")
       draw_trail(edit sheet, view, trail, floor, gap)
+      for position, corner in trail.corners {
+        on_page = view.show_point(corner) else continue
+        drawing.trail_corners.push(TrailCorner { position, sheet: drawing.sheets.size, on_page })
+      }
+
       drawing.sheets.push(sheet)
       drawing.floors.push(floor)
     }

@@ -12,6 +12,9 @@ pub data Mosaic {
   walls: List<Rect> = [],
   arrows: List<Segment> = [],
   labels: Map<List<Cell>, List<Rect>> = Map(),
+  trail_lines: List<Rect> = [],
+  stops: List<Point> = [],
+  trail_corners: List<Point> = [],  // in the order that you walk them
 }
 
 // The part of the floor that one sheet shows: where it is in the mosaic, and where on its page.
@@ -22,6 +25,10 @@ pub fn Mosaic.new(drawing: Drawing, place_count: Size) -> Mosaic {
   floor = Rect.around(tiles.map(tile => tile.floor))
   var mosaic = Mosaic { floor, tiles, outlines: List.filled(place_count, List<Rect>()) }
   for at, sheet in drawing.sheets { mosaic.add(sheet, mosaic.tiles[at]) }
+  for corner in drawing.trail_corners.sorted_by(corner => corner.position) {
+    mosaic.trail_corners.push(mosaic.tiles[corner.sheet].point_at(corner.on_page))
+  }
+
   mosaic
 }
 
@@ -32,8 +39,9 @@ fn Mosaic.add(edit self, sheet: Sheet, tile: Tile) {
       :outline(place) => @outlines[place].push(path.bounds())
       :wall => @walls.push(path.bounds())
       :arrow => @arrows.push(path)
-      :trail | :bead | :stop => {}
-      :texture_line | :texture_dot => {}  // There are too many to copy.
+      :trail => @trail_lines.push(path.bounds())
+      :stop => @stops.push(path.from)
+      :texture_line | :texture_dot | :bead => {}  // There are too many to copy.
     }
   }
 
