@@ -98,10 +98,9 @@ fn margin(store: Store, labels: [Label], gap: MinimumGap, side: Side) -> Int {
 // A line or a dot, and how far it's raised on each side of its middle.
 data Piece { path: Rect, radius: Int }
 
-// There may be a bead anywhere on a line. The two ends count, or a short last stretch could vanish.
+// There may be a bead anywhere on a line. Each corner is a piece too, so that no stretch vanishes.
 fn pieces_of(trail: Trail) -> List<Piece> {
-  ends = trail.corners.first_items(1) + trail.corners.last_items(1)
-  beaded = trail.lines() + ends.map(end => end.bounds())
+  beaded = trail.lines() + Set.of(trail.corners).map(corner => corner.bounds())
   beaded.map(path => Piece { path, radius: Ink.bead.radius() })
     + trail.marks().map(mark => Piece { path: mark.bounds(), radius: Ink.stop.radius() })
 }

@@ -54,6 +54,20 @@ test "a trail carries on to the next sheet, and one that stops short of the cut 
   expect fault_in(made, store, Trail.of(to_deli(store))) == :trail_astray
 }
 
+test "a sidestep that's lined up away leaves one straight line" {
+  // A and B force a sidestep from 2.05 to 2.06 metres, which is between the ends of C and D.
+  store = shop("""
+    entrance,In,,1.05,0,2,0,
+    aisle,A,,2.35,0.1,9,2,
+    aisle,B,,0,6,1.76,3,
+    counter,Deli,,0,9,4.12,0.1,
+    obstacle,C,,0,9.2,2,0.1,
+    obstacle,D,,0,9.8,2.1,0.1,
+    """)
+  expect to_deli(store).legs[0].stretches.map(stretch => stretch.heading) == [:back, :right, :back]
+  expect atlas_of(store).drawing.sheets[0].strokes.count(stroke => stroke.ink is :trail) == 1
+}
+
 // How many of each place's sides you'd cross, going straight from a point to the wall.
 fn sides_crossed(point: Point, toward: Side, outlines: [List<Rect>]) -> List<Int> {
   ray = Rect.between(point, toward.walk(point, 1_000_000))
