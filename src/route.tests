@@ -72,7 +72,7 @@ fn cost_of(route: Route) -> Int {
 test "a route costs what the best one does when it's paced out, or else there's none" (seed: u32) {
   set_time_limit(120s)
   store = cramped(seed)
-  names = some_names(store, seed, 4)
+  names = some_names(store, seed, each(1, 2, 3, 5))
   best = pacing.least_cost(store, names)
   route = Route.plan(store, ShoppingList.read(names.join("\n"), store)) catch _ {
     expect best is none

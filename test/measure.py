@@ -137,9 +137,13 @@ def box_of(row):
     return x, y, x + width, y + depth
 
 
-def check_store(path, paper, gap):
+def check_store(path, paper, gap, stops=()):
     command = [os.environ["PROGRAM"], path, EXAMPLES / "english.csv", "-o", "out", "--paper", paper, "--gap", str(gap)]
+    if stops:
+        Path("list.txt").write_text("\n".join(stops))
+        command += ["--visit", "list.txt"]
     subprocess.run(command, check=True)
+    assert Path("out/route.txt").exists() == bool(stops)
     floor, *places = map(box_of, read_csv(path))
 
     def may_join(*owners):
@@ -149,7 +153,7 @@ def check_store(path, paper, gap):
             return a[0] <= b[2] and b[0] <= a[2] and a[1] <= b[3] and b[1] <= a[3]
         if boxes and "wall" in owners:
             return any(ours == walls for ours, walls in zip(boxes[0], floor))
-        return owners[0] == owners[1]
+        return owners[0] == owners[1] or all(owner.startswith("trail") for owner in owners)
 
     def labels_in(kind):
         return [label for sheet in Path("out").glob(f"{kind}-*.svg") for label in check_sheet(sheet, gap, may_join)]
@@ -171,11 +175,27 @@ def write_hypermarket(path, aisles, bays):
     Path(path).write_text("\n".join(rows))
 
 
+def write_bazaar(path, across):
+    """Stalls of all sizes that line up with nothing, so that a route has many small sidesteps."""
+    generator = random.Random(1)
+    rows = ["kind,name,x,y,width,depth", f"store,Bazaar,0,0,{5 * across + 2},{5 * across + 2}", "entrance,Way in,1,0,2,0"]
+    for stall in range(across * across):
+        x, y = (2 + 5 * at + generator.uniform(0, 2.5) for at in divmod(stall, across))
+        rows.append(f"counter,Stall {stall},{x:.2f},{y:.2f},{generator.uniform(1, 2):.2f},{generator.uniform(1, 2):.2f}")
+    Path(path).write_text("\n".join(rows))
+
+
 if __name__ == "__main__":
     for paper, gap in [("a4", 3), ("a3", 3), ("letter", 6), ("tabloid", 2), ("braille", 4.5)]:
         check_store(EXAMPLES / "market.csv", paper, gap)
+        check_store(EXAMPLES / "market.csv", paper, gap, (EXAMPLES / "shopping.txt").read_text().splitlines())
+
+    write_bazaar("bazaar.csv", across=15)
+    check_store("bazaar.csv", "a4", 3, [f"Stall {stall}" for stall in range(225)])
 
     write_hypermarket("hypermarket.csv", aisles=50, bays=12)
+    for count in (12, 50):
+        check_store("hypermarket.csv", "a3", 3, [f"Aisle {at * 17 % 50 + 1}" for at in range(count)])
     check_store("hypermarket.csv", "a3", 3)
 
     # The bays meet end to end, so each of the 12 is a row of its own, across all 50 aisles.

@@ -1,0 +1,6 @@
+Deli
+Aisle 3
+Fruit table
+Milk and cheese
+Aisle 5
+Toilets
