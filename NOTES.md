@@ -1,24 +1,22 @@
 # Notes
 
 ## Open questions
-- Does turning to face the way out count as 2 metres? The ticket doesn't list it among the free turns.
-  It's free for now, since the walk has ended by then.
-- Is "within a metre" measured from my middle, or from the edge of my 60 cm square? It's from my middle
-  for now.
-- Should a listed checkout that can't be reached be refused, when another listed one can? For now I
-  pay at the other.
+- Should a stop's label be its bare number? Aisle 3 already has the label 3, and every label has to be
+  unique. So for now stop 3 is s3, and the places keep the labels that they have without `--visit`.
+- Should an entry under "Stops" say which map sheet its disc is on, as those under "Labels" do? The
+  ticket doesn't list that, so for now it doesn't.
 
 ## Rules that must always hold
 1. Braille is always the size that my fingers know, however big the store or small the paper.
 2. Two raised marks that aren't joined are never closer than the minimum gap.
-3. No two places share a label, and each label on the map has exactly one entry in the key.
+3. No two places or discs share a label, and each label on the map has exactly one entry in the key.
 4. If I can walk between two things in the store, my finger can pass between them on the map.
 5. The aisles come in the same order on the map as in the store.
 6. Departments that touch never feel the same.
 7. Each "From left to right" or "From front to back" sentence names the aisles in an order that I'd
    really pass them, along one straight line.
 8. Any two aisles that run the same way and stand side by side share one of those sentences.
-9. A label is inside its own fixture, or outside its own door, and the key says which place it is.
+9. A place's label is inside its own fixture, or outside its own door, and the key says which place it is.
 10. The wall breaks at each door and nowhere else, and the doors come in their real order.
 11. If the description gives me a walkway, nothing stands in it before the thing that it names.
 12. A run never removes a file that an earlier run didn't save.
@@ -28,6 +26,10 @@
 16. Following the steps exactly takes me to every stop, the checkout and the way out, and the trail goes
     the same way.
 17. With a trail, the sheets still keep every rule that they keep without one.
+18. The number beside a disc is that of the first stop that route.txt makes there. A disc that's only for
+    the checkout has none.
+19. A stop's label is on the open floor, on the same sheet as its disc, and nearer to it than to any other.
+20. Both keys give every stop, with the number and the place that route.txt gives it.
 
 ## Other rules that a user would notice
 - All the floor that's left free of aisles, counters and obstacles is where you'd walk. An aisle is
@@ -90,9 +92,17 @@
   I can get to" is judged from the entrance that I use. If each stop can be reached, but not all from one
   entrance, the refusal quotes the first that can't be reached along with those before it.
 - Refusals come in this order: an empty list, an unknown name, no way in, a stop, the checkout, no way out.
+- Turning to face the way out is free.
+- If only some of the checkouts on my list can be reached, I pay at one of those.
 - With over 12 stops, the order is my list's or else always the nearest stop next, whichever is shorter.
 - A step passes a fixture if I walk some way alongside it, a metre or less from my middle, even if it's
   behind another. It's named once for each hand, where I first draw level, and the nearer comes first.
 - The trail is a thin line with beads, and its mark is a disc 6 mm across. It starts and ends just inside
   the doors, and doesn't show which way I go. Stretches on one line are drawn as one, and stops at one spot
   share a mark. Lining up edges can also merge those that are within 20 cm of each other.
+- A stop's label is s and its number. In a store where any place has a label like that, as Stall 4 has
+  s4, all the stops' labels begin with st instead.
+- A stop's label is always just above its disc and to the right. Every part of it is nearer to that disc
+  than to any other, even one on the next sheet.
+- "Stops" is the last section of each key. Its entries are in the order of their first stops, and each
+  names all the stops at its disc, even one that I come back for later.
