@@ -2,17 +2,26 @@
 import ./geometry { Axis, Point, Rect, Span, joined }
 import ./route { Route }
 
+// `number` is the one in route.txt. The others are positions, in the store's places and in the
+// trail's corners.
+pub data Stop { number: Int, place: Size, corner: Size }
+
 // A map with no route has an empty trail.
 pub data Trail {
   corners: List<Point> = [],  // where you start, and the end of each stretch
   marked: List<Size> = [],    // the corners where you stop or pay
+  stops: List<Stop> = [],     // in walking order, without the checkout
 }
 
 pub fn Trail.of(route: Route) -> Trail {
   var trail = Trail { corners: [route.entrance.point] }
-  for leg in route.legs {
+  for at, leg in route.legs {
     for stretch in leg.stretches { trail.corners.push(stretch.to()) }
-    if leg.purpose is not :leave { trail.marked.push(trail.corners.size - 1) }
+    corner = trail.corners.size - 1
+    if leg.purpose is not :leave { trail.marked.push(corner) }
+    if leg.purpose is :stop {
+      trail.stops.push(Stop { number: at + 1, place: leg.to.place, corner })
+    }
   }
 
   trail
