@@ -7,6 +7,7 @@ import ./labels { Label }
 import ./patterns
 import ./ruler { Need }
 import ./sheet { Ink, MinimumGap }
+import ./signposts { Signpost, territory_of }
 import ./store { Place, Side, Store, narrowest_walkway }
 import ./trail { Trail }
 
@@ -30,6 +31,7 @@ pub fn Strip.new(
   gap: MinimumGap,
   axis: Axis,
   trail: Trail = Trail {},
+  signs: [Signpost] = [],
 ) -> Strip {
   lines = lines_of(store)
   var needs = gap_needs(lines, gap, axis)
@@ -44,11 +46,13 @@ pub fn Strip.new(
   pieces = pieces_of(trail)
   shapes = store.places.flat_map(place => place.region.parts) + [store.floor]
   edges = edges_along(shapes + pieces.map(piece => piece.path), axis)
-  others = pieces + lines.map(line => Piece { path: line.path, radius: Ink.wall.radius() })
+  others = pieces + lines.map(line => Piece { path: line.path, ink: :wall })
   for piece in pieces {
     needs.append(piece.own_needs(edges, axis))
     needs.append(piece.gap_needs(others, gap, axis))
   }
+
+  for sign in signs { needs.append(sign_needs(sign, others, gap, axis)) }
 
   [before, after] = Side.all
       .filter(side => side.axis == axis)
@@ -95,14 +99,14 @@ fn margin(store: Store, labels: [Label], gap: MinimumGap, side: Side) -> Int {
   widest
 }
 
-// A line or a dot, and how far it's raised on each side of its middle.
-data Piece { path: Rect, radius: Int }
+// A line or a dot, and the thickest ink that it may be raised in.
+data Piece { path: Rect, ink: Ink }
 
 // There may be a bead anywhere on a line. Each corner is a piece too, so that no stretch vanishes.
 fn pieces_of(trail: Trail) -> List<Piece> {
   beaded = trail.lines() + Set.of(trail.corners).map(corner => corner.bounds())
-  beaded.map(path => Piece { path, radius: Ink.bead.radius() })
-    + trail.marks().map(mark => Piece { path: mark.bounds(), radius: Ink.stop.radius() })
+  beaded.map(path => Piece { path, ink: :bead })
+    + trail.marks().map(mark => Piece { path: mark.bounds(), ink: :stop })
 }
 
 // Its thickness fits between it and the next edge each way, so a cut never splits it lengthwise.
@@ -112,19 +116,47 @@ fn Piece.own_needs(self, edges: [Int], axis: Axis) -> List<Need> {
   at = edges.partition_point(edge => edge < middle.low)
   [edges[at - 1], edges[at + 1]].map(edge => Need {
     span: Span.between(middle.low, edge),
-    size: @radius,
+    size: @ink.radius(),
   })
 }
 
 // It keeps the gap from whatever it doesn't touch.
 fn Piece.gap_needs(self, others: [Piece], gap: MinimumGap, axis: Axis) -> List<Need> {
+  needs_around(@path, others, axis, (other, _) => @ink.radius() + gap + other.ink.radius())
+}
+
+// A stop's label keeps the gap from whatever is behind its disc and to the right, and other discs
+// stay out of its territory. The way that it's set off from the disc clears everything else.
+fn sign_needs(sign: Signpost, others: [Piece], gap: MinimumGap, axis: Axis) -> List<Need> {
+  (disc, box) = (sign.disc, sign.label_box(gap))
+  in_the_way = others.filter(other => other.path.x.high > disc.x and other.path.y.high > disc.y)
+  for_room = needs_around(disc.bounds(), in_the_way, axis, (other, _) => {
+    box.along(axis).high + gap + other.ink.radius()
+  })
+
+  (discs, territory) = (others.filter(other => other.ink is :stop), territory_of(box).along(axis))
+  for_nearness = needs_around(disc.bounds(), discs, axis, (_, is_after) => {
+    if is_after { territory.high } else { -territory.low }
+  })
+
+  (for_room + for_nearness).map(need => Need { ..need, anchor: disc.along(axis) })
+}
+
+// A need for each gap on this axis between the path and another piece. `size_for` is given that
+// piece, and whether it comes after the path.
+fn needs_around(
+  path: Rect,
+  others: [Piece],
+  axis: Axis,
+  size_for: fn(Piece, Bool) -> Int,
+) -> List<Need> {
   // Of the needs on one side with one size, the shortest implies the rest.
   var nearest = Map<(Bool, Int), Span>()
   for other in others {
-    between = @path.gap_to(other.path) else continue
+    between = path.gap_to(other.path) else continue
     if between.axis != axis { continue }
-    is_after = between.span.low == @path.along(axis).high
-    edit span = nearest.get_or_insert((is_after, @radius + gap + other.radius), between.span)
+    is_after = between.span.low == path.along(axis).high
+    edit span = nearest.get_or_insert((is_after, size_for(other, is_after)), between.span)
     if between.span.length() < span.length() { span = between.span }
   }
 

@@ -1,4 +1,6 @@
+import ./geometry { Point }
 import ./samples { english, shop }
+import ./trail { Stop }
 
 fn strip(rows: Str, axis: Axis) -> Strip {
   store = shop(rows)
@@ -41,4 +43,27 @@ test "a door breaks its wall, and needs room outside it" {
   ]
   expect (strip(rows, :y).before, strip(rows, :y).after) == (75 + 64, 8)
   expect (strip(rows, :x).before, strip(rows, :x).after) == (8, 38 + 99)
+}
+
+// With a stop at each of two points, which are 10 cm apart from front to back.
+fn strip_with_stops(rows: Str, axis: Axis) -> Strip {
+  store = shop(rows)
+  names = labels.assign(store.places, english())
+  trail = Trail {
+    corners: [Point { x: 2300, y: 4000 }, Point { x: 2300, y: 4100 }],
+    marked: [0, 1],
+    stops: List.filled_by(2, at => Stop { number: at + 1, place: at, corner: at }),
+  }
+
+  Strip.new(store, names, 30, axis, trail, signposts.assign(trail, names, english()))
+}
+
+test "a stop's label needs room to the right of its disc, and other discs kept away" {
+  rows = "aisle,A,,1,2,1,5,\naisle,B,,2.6,2,1,5,"
+  across = strip_with_stops(rows, :x)
+  expect across.size_of(2000, 2300) == 8 + 30 + 30
+  expect across.size_of(2300, 2600) == 14 + 30 + 159 + 30 + 8
+
+  // The label reaches 12.4 mm back, and its far corner is just under 23.8 mm from its disc.
+  expect strip_with_stops(rows, :y).size_of(4000, 4100) == 124 + 238
 }

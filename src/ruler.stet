@@ -3,8 +3,9 @@
 // places.
 import ./geometry { Span }
 
-// This stretch of the store has to take at least `size` on the paper.
-pub data Need { span: Span, size: Int } where span.low < span.high
+// This stretch of the store has to take at least `size` on the paper. If that's just for something
+// at one end of it, which can't be cut, then that end is its `anchor`.
+pub data Need { span: Span, size: Int, anchor: Int? = none } where span.low < span.high
 
 // The store's `real` length is drawn `drawn` long, before any stretching.
 pub data Scale { real: Int, drawn: Int } where real > 0, drawn >= 0
@@ -24,6 +25,7 @@ pub fn Ruler.new(window: Span, edges: [Int], needs: [Need], scale: Scale) -> Rul
   var demands = List<Demand>()
   for need in needs {
     if not need.span.overlaps(window) { continue }
+    if need.anchor is some(at) and not (window.low <= at <= window.high) { continue }
     demands.push(Demand {
       from: index_of(stops, max(need.span.low, window.low)),
       to: index_of(stops, min(need.span.high, window.high)),

@@ -26,3 +26,9 @@ test "a need that's cut holds in full on both sides" {
   expect positions(Span { low: 0, high: 120 }, [need(110, 140, 30)]) == [0, 10, 11, 41]
   expect positions(Span { low: 120, high: 200 }, [need(110, 140, 30)]) == [0, 30, 36]
 }
+
+test "a need with an anchor only holds on the anchor's side of a cut" {
+  anchored = Need { ..need(110, 140, 30), anchor: 110 }
+  expect positions(Span { low: 0, high: 120 }, [anchored]) == [0, 10, 11, 41]
+  expect positions(Span { low: 120, high: 200 }, [anchored]) == [0, 2, 8]
+}

@@ -1,8 +1,9 @@
 // Numbers the trail's discs. A signpost is the label beside a disc, and the stops that it stands
 // for.
 import ./braille { Code }
-import ./geometry { Point }
+import ./geometry { Point, Rect }
 import ./labels { Label }
+import ./sheet { Ink, MinimumGap }
 import ./trail { Stop, Trail }
 
 // The stops are in walking order, and the label has the number of the first.
@@ -22,4 +23,18 @@ pub fn assign(trail: Trail, place_labels: [Label], code: Code) -> List<Signpost>
 fn prefix_unlike(place_labels: [Label]) -> Text {
   is_taken = place_labels.any(label => label.text.strip_prefix("s")?.to_u64() is not none)
   if is_taken { "st" } else { "s" }
+}
+
+// The paper that the label takes, measured from the middle of its disc, with y toward the back. Set
+// diagonally, it's clear of the trail whichever ways that leaves the disc.
+pub fn Signpost.label_box(self, gap: MinimumGap) -> Rect {
+  corner = Point { x: Ink.bead.radius() + gap, y: Ink.stop.radius() + gap }
+  braille.bounds_of(corner, @label.cells.size)
+}
+
+// The paper around a label's box that no other disc may have its middle inside.
+pub fn territory_of(box: Rect) -> Rect {
+  require box.x.low >= 0 and box.y.low >= 0
+
+  box.grown((box.x.high * box.x.high + box.y.high * box.y.high).isqrt() + 1)
 }
