@@ -55,7 +55,8 @@ pub fn find_fault(
     }
   }
 
-  if not labels_agree(labels, drawing.sheets, key) { return :wrong_labels }
+  all_labels = labels + drawing.signs.map(sign => sign.label)
+  if not labels_agree(all_labels, drawing.sheets, key) { return :wrong_labels }
 
   mosaic = Mosaic.new(drawing, store.places.size)
   var drawn = Map<Size, Rect>()

@@ -4,6 +4,7 @@ import unicode
 import ./labels { Label }
 import ./legend { Legend }
 import ./map { Drawing }
+import ./signposts { Signpost }
 import ./store { Place, Store }
 import ./textures { Texture }
 import ./words { capitalized, listed }
@@ -41,6 +42,7 @@ pub fn Key.new(store: Store, legend: Legend, drawing: Drawing) -> Key {
     Section { heading: "Lines", entries: lines },
     Section { heading: "Textures", entries: texture_entries(store, legend) },
     Section { heading: "Labels", entries: label_entries(store, legend, drawing) },
+    Section { heading: "Stops", entries: drawing.signs.map(sign => stop_entry(store, sign)) },
   ]
   Key { notes, sections: sections.filter(section => not section.entries.is_empty()) }
 }
@@ -73,6 +75,11 @@ fn label_entries(store: Store, legend: Legend, drawing: Drawing) -> List<Entry> 
 
     Entry { symbol: :label(label), meaning }
   })
+}
+
+fn stop_entry(store: Store, sign: Signpost) -> Entry {
+  stops = sign.stops.map(stop => "stop {stop.number}, {store.places[stop.place].name}")
+  Entry { symbol: :label(sign.label), meaning: capitalized(stops.join(", and ")) }
 }
 
 // A label is some letters and then some digits. This puts 2 before 10.

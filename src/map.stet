@@ -10,6 +10,7 @@ import ./legend { Legend }
 import ./needs { Strip, arrow_depth, clearance, door_label_offset, label_size }
 import ./patterns
 import ./sheet { Ink, MinimumGap, Paper, Sheet, Stroke, Writing, sheet_title }
+import ./signposts { Signpost }
 import ./store { Place, Side, Store }
 import ./textures { Texture }
 import ./trail { Trail }
@@ -20,6 +21,7 @@ pub data Drawing {
   sheets: List<Sheet>,
   floors: List<Rect>,  // the part of each sheet that's inside the store's walls
   trail_corners: List<TrailCorner> = [],
+  signs: List<Signpost> = [],
 }
 
 // Where the trail's corner at this position was put.
@@ -35,11 +37,12 @@ pub fn draw(
 ) -> Drawing {
   store = align.simplified(real)
   trail = Trail { ..real_trail, corners: align.carried_along(real, real_trail.corners) }
-  across = Strip.new(store, legend.labels, gap, :x, trail)
-  along = Strip.new(store, legend.labels, gap, :y, trail)
+  signs = signposts.assign(trail, legend.labels, code)
+  across = Strip.new(store, legend.labels, gap, :x, trail, signs)
+  along = Strip.new(store, legend.labels, gap, :y, trail, signs)
   layout = Layout.new(across, along, paper, gap)
 
-  var drawing = Drawing { columns: layout.columns.size, sheets: [], floors: [] }
+  var drawing = Drawing { columns: layout.columns.size, sheets: [], floors: [], signs }
   for row in layout.rows.reversed() {
     for column in layout.columns {
       title = sheet_title("Map", drawing.sheets.size + 1, layout.sheet_count())
@@ -48,6 +51,7 @@ pub fn draw(
       draw_view(edit sheet, view, store, legend, gap)
       floor = view.show(store.floor) else panic("every sheet shows some of the store")
       draw_trail(edit sheet, view, trail, floor, gap)
+      draw_signs(edit sheet, view, signs, gap)
       for position, corner in trail.corners {
         on_page = view.show_point(corner) else continue
         drawing.trail_corners.push(TrailCorner { position, sheet: drawing.sheets.size, on_page })
@@ -94,6 +98,15 @@ fn draw_trail(edit sheet: Sheet, view: View, trail: Trail, floor: Rect, gap: Min
   lines = trail.lines().filter_map(line => view.show(line))
   marks = trail.marks().filter_map(mark => view.show_point(mark))
   sheet.strokes.append(beads.thread(lines, marks, floor, gap))
+}
+
+fn draw_signs(edit sheet: Sheet, view: View, signs: [Signpost], gap: MinimumGap) {
+  for sign in signs {
+    disc = view.show_point(sign.disc) else continue
+    box = sign.label_box(gap)
+    (left, top) = (disc.x + box.x.low, disc.y - box.y.high)  // The page's y runs the other way.
+    write_label(edit sheet, sign.label, Rect.at(left, top, box.x.length(), box.y.length()))
+  }
 }
 
 fn draw_view(edit sheet: Sheet, view: View, store: Store, legend: Legend, gap: MinimumGap) {

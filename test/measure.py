@@ -159,7 +159,8 @@ def check_store(path, paper, gap, stops=()):
         return [label for sheet in Path("out").glob(f"{kind}-*.svg") for label in check_sheet(sheet, gap, may_join)]
 
     in_key = labels_in("key")
-    assert len(in_key) == len(set(in_key)) == len(places)
+    stop_entries = Path("out/key.txt").read_text().partition("\n\nStops.\n")[2].splitlines()
+    assert len(in_key) == len(set(in_key)) == len(places) + len(stop_entries)
     assert set(labels_in("map")) == set(in_key)
 
 
