@@ -171,7 +171,7 @@ pub fn Segment.meets(self, other: Segment) -> Bool {
   @bounds().touches(other.bounds()) and @straddles(other) and other.straddles(self)
 }
 
-fn squared_distance(a: Point, b: Point) -> Int { (a.x - b.x).pow(2) + (a.y - b.y).pow(2) }
+pub fn squared_distance(a: Point, b: Point) -> Int { (a.x - b.x).pow(2) + (a.y - b.y).pow(2) }
 
 // Whether some part of the segment is less than `limit` from the point.
 pub fn Segment.is_near(self, point: Point, limit: Int) -> Bool {

@@ -8,6 +8,7 @@ import ./key_reader { Reading }
 import ./labels { Label }
 import ./map { Drawing }
 import ./mosaic { Mosaic, Tile, is_closed }
+import ./numbering
 import ./sheet { Ink, Sheet, Stroke, Writing, printable }
 import ./spacing { find_crowding }
 import ./store { Side, Store, wall_holding }
@@ -32,6 +33,7 @@ pub type Fault =
   | feel_the_same(first: Text, second: Text)
   | out_of_order(first: Text, second: Text)
   | trail_astray
+  | misnumbered(numbering.Fault)
 
 pub fn find_fault(
   store: Store,
@@ -79,6 +81,11 @@ pub fn find_fault(
   if not tracking.goes_the_same_way(trail, store, mosaic) { return :trail_astray }
 
   entries = key_reader.read_entries(key, gap)
+  if numbering.find_fault(trail.stops, store, labels, drawing.sheets, mosaic, entries)
+      is some(fault) {
+    return :misnumbered(fault)
+  }
+
   order_fault(store, drawn, :x)
     else order_fault(store, drawn, :y)
     else label_fault(store, labels, drawing, mosaic)

@@ -52,6 +52,8 @@ fn samples_on(sheet: Sheet, gap: Int) -> List<Sample> {
   samples
 }
 
+pub fn Reading.says(self, text: Str) -> Bool { unspaced(@words) == unspaced(text) }
+
 // Whether the words are this name, alone or before a comma.
 pub fn Reading.starts_with(self, name: Str) -> Bool {
   "{unspaced(@words)},".starts_with("{unspaced(name)},")

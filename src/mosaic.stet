@@ -71,7 +71,7 @@ fn Tile.point_at(self, point: Point) -> Point {
   Point { x: @floor.x.low + point.x - @on_page.x.low, y: @floor.y.low + @on_page.y.high - point.y }
 }
 
-fn Tile.locate(self, mark: Rect) -> Rect {
+pub fn Tile.locate(self, mark: Rect) -> Rect {
   corner = @point_at(Point { x: mark.x.low, y: mark.y.high })
   Rect.at(corner.x, corner.y, mark.x.length(), mark.y.length())
 }
