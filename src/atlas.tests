@@ -1,8 +1,10 @@
 // Holds the two texts up against the drawn sheets, since a reader may learn the map from either.
 import ./feel
 import ./geometry { Point, Segment }
+import ./key_reader
 import ./mosaic { Mosaic }
-import ./samples { english, huddled, jumbled, lined_up, shop, strewn }
+import ./samples { cramped, english, huddled, jumbled, lined_up, shop, some_route, strewn }
+import ./shopping { ShoppingList }
 import ./store { Place }
 import ./textures { Texture }
 import ./words { listed }
@@ -135,4 +137,74 @@ test "a name with a character that the table lacks is quoted, wherever they both
   }
 
   panic("the list should have been refused")
+}
+
+// The number and the place of each stop in route.txt, by where its steps take a finger on the map.
+fn stops_in_directions(made: Atlas, mosaic: Mosaic) -> Map<Point, List<(Text, Text)>> {
+  text = made.directions else panic("there's a route")
+  var stops = Map<Point, List<(Text, Text)>>(), steps = 0
+  for line in text.lines() {
+    if line.contains(". Walk ") { steps += 1 }
+    stop = line.strip_prefix("Stop ") else continue
+    (number, some(rest)) = stop.cut_text(": ") else panic("a stop has a place")
+    name = rest.cut_text(", label ").0
+    stops.get_or_insert(mosaic.trail_corners[steps], []).push((number, name))
+  }
+
+  stops
+}
+
+fn expect_numbered_as_in_directions(made: Atlas) {
+  mosaic = Mosaic.new(made.drawing, made.legend.labels.size)
+  discs = stops_in_directions(made, mosaic).entry_list()
+  in_text = (made.key_text.cut_text("\n\nStops.\n").1 else "").lines()
+  in_braille = key_reader.read_entries(made.key_sheets, 20)
+  expect in_text.size == discs.size and mosaic.labels.size == made.legend.labels.size + discs.size
+
+  for at, disc in discs {
+    words = disc.value.map(((number, name)) => "{number}, {name}").join(", and stop ")
+    (spoken, some(meaning)) = in_text[at].cut_text(": ") else panic("an entry has a label")
+    label = spoken.replace(" ", "").lower_ascii()
+    expect meaning == "Stop {words}." and label.trim_prefix("s").trim_prefix("t") == disc.value[0].0
+
+    (cells, entry) = (english().spell(label), in_braille.last_items(discs.size)[at])
+    expect entry.symbol == :label(cells) and entry.says("Stop {words}")
+    some([box]) = mosaic.labels.get(cells) else panic("the label is on the map once")
+    (x, y) = (box.x.middle(), box.y.middle())
+    expect mosaic.stops.min_by(other => (other.x - x).pow(2) + (other.y - y).pow(2)) == disc.key
+  }
+}
+
+test "the discs and both keys number the stops as route.txt does" (
+  seed: u32,
+  paper: Paper,
+  gap: MinimumGap,
+) {
+  set_time_limit(120s)
+  store = if each(true, false) { cramped(seed) } else { strewn(seed, 40) }
+  route = some_route(store, seed, 14) else return
+  expect_numbered_as_in_directions(Atlas.new(store, english(), paper, gap, route))
+}
+
+test "stops that are only brought together by lining up share a label" {
+  // You stand at 4.05 and 4.08 metres, which are between the fronts of the two pillars.
+  store = shop("""
+    entrance,In,,0.3,0,2,0,
+    aisle,Cans,,0,3,1,2.1,
+    aisle,Jars,,1.6,3,1,2.16,
+    obstacle,Pillar,,10,4,1,3,
+    obstacle,Pillar,,14,4.1,1,3,
+    """)
+  route = Route.plan(store, ShoppingList.read("Cans\nJars", store))
+  expect route.legs[0].to.point != route.legs[1].to.point
+  made = Atlas.new(store, english(), :a4, 30, route)
+  expect made.drawing.signs.map(sign => sign.stops.size) == [2]
+  expect_numbered_as_in_directions(made)
+}
+
+test "a stop is numbered even if you never take a step" {
+  store = shop("entrance,In,,{each("19.4,10,0.6,0", "0,0,0,0.6")},")
+  made = Atlas.new(store, english(), :a4, 30, Route.plan(store, ShoppingList.read("In", store)))
+  expect made.key_text.ends_with("\nStops.\nS 1: Stop 1, In.\n")
+  expect_numbered_as_in_directions(made)
 }

@@ -1,7 +1,10 @@
+import ./geometry { Axis, Point }
 import ./labels
 import ./listing
 import ./samples { english, shop }
+import ./signposts
 import ./store { Store }
+import ./trail { Stop, Trail }
 
 fn layout_of(store: Store, paper: Paper, gap: MinimumGap = 30) -> Layout {
   names = labels.assign(store.places, english())
@@ -39,4 +42,19 @@ test "the largest needs still fit the smallest paper" {
   layout = layout_of(store, each(Paper.all), 60)
   expect layout.columns.all(column => column.length() <= layout.map_area.x.length())
   expect layout.rows.all(row => row.length() <= layout.map_area.y.length())
+}
+
+test "stops with five-digit numbers, side by side, still fit the smallest paper" {
+  store = shop("counter,Stall 1,,1,1,1,1,")
+  trail = Trail {
+    corners: List.filled_by(3, at => Point { x: 5000 + 10 * at, y: 5000 }),
+    marked: [0, 1, 2],
+    stops: List.filled_by(3, at => Stop { number: 99_990 + at, place: 0, corner: at }),
+  }
+
+  names = labels.assign(store.places, english())
+  signs = signposts.assign(trail, names, english())
+  strips = Axis.all.map(axis => Strip.new(store, names, 60, axis, trail, signs))
+  layout = Layout.new(strips[0], strips[1], each(Paper.all), 60)
+  expect layout.columns.all(column => column.length() <= layout.map_area.x.length())
 }

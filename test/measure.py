@@ -8,6 +8,7 @@ import csv
 import math
 import os
 import random
+import re
 import subprocess
 import xml.etree.ElementTree as ElementTree
 from collections import defaultdict
@@ -128,6 +129,33 @@ def check_sheet(path, gap, may_join):
     return labels
 
 
+def check_stops():
+    """Both keys give route.txt's stops, and each entry's label has a disc of its own on the map. Returns those labels."""
+    stops = re.findall(r"^Stop (\d+): (.*), label ", Path("out/route.txt").read_text(), re.M)
+    entries = [line.split(": ") for line in Path("out/key.txt").read_text().partition("\n\nStops.\n")[2].splitlines()]
+    labels = [spoken.replace(" ", "").lower() for spoken, _ in entries]
+    groups = [re.findall(r"[Ss]top (\d+), (.*?)(?:, and (?=stop)|\.$)", meaning) for _, meaning in entries]
+    assert sorted(stop for group in groups for stop in group) == sorted(stops)
+    assert [label.lstrip("st") for label in labels] == [group[0][0] for group in groups]
+
+    key_sheets = sorted(Path("out").glob("key-*.svg"), key=lambda path: int(path.stem[4:]))
+    titles = [line.findtext(SVG + "title") for path in key_sheets for line in ElementTree.parse(path).findall(SVG + "g")[2:]]
+    assert " ".join(titles).endswith(" ".join(f"{label} {meaning[:-1]}" for label, (_, meaning) in zip(labels, entries)))
+
+    labelled = []
+    for path in Path("out").glob("map-*.svg"):
+        strokes, *lines = ElementTree.parse(path).findall(SVG + "g")
+        discs = [Mark(element, "disc", 0.1).start for element in strokes if element.get("class") == "trail stop"]
+        for line in lines:
+            if line.findtext(SVG + "title") in labels:
+                dots = [Mark(element, "dot", 0.1).start for element in line.findall(SVG + "circle")]
+                (nearest,) = {min(discs, key=lambda disc: abs(disc - dot)) for dot in dots}
+                assert min(abs(nearest - dot) for dot in dots) < 13
+                labelled.append((path, nearest))
+    assert len(labelled) == len(set(labelled)) == len(labels)
+    return labels
+
+
 def box_of(row):
     """Left, front, right and back, in centimetres."""
     if row.get("corners"):
@@ -159,8 +187,8 @@ def check_store(path, paper, gap, stops=()):
         return [label for sheet in Path("out").glob(f"{kind}-*.svg") for label in check_sheet(sheet, gap, may_join)]
 
     in_key = labels_in("key")
-    stop_entries = Path("out/key.txt").read_text().partition("\n\nStops.\n")[2].splitlines()
-    assert len(in_key) == len(set(in_key)) == len(places) + len(stop_entries)
+    stop_labels = check_stops() if stops else []
+    assert len(in_key) == len(set(in_key)) == len(places) + len(stop_labels)
     assert set(labels_in("map")) == set(in_key)
 
 
