@@ -11,6 +11,31 @@ pub data Signpost { disc: Point, stops: List<Stop>, label: Label }
 
 // In walking order. The trail has to be lined up already, since that can bring two stops together.
 pub fn assign(trail: Trail, place_labels: [Label], code: Code) -> List<Signpost> {
+  // Every stop is on a signpost at its own disc, and no disc has two.
+  claim if succeeds {
+    every stop in trail.stops {
+      any sign in result {
+        sign.disc == trail.corners[stop.corner] and sign.stops.has(stop)
+      }
+    }
+  }
+
+  claim if succeeds {
+    every j in 0..result.size {
+      every i in 0..j { result[i].disc != result[j].disc }
+    }
+  }
+
+  // A signpost has just the stops that are made at its disc, in order, and the first one's number.
+  claim if succeeds {
+    every sign in result {
+      sign.stops == trail.stops.filter(stop => trail.corners[stop.corner] == sign.disc)
+        and sign.stops.size > 0
+        and (sign.label.text == "s{sign.stops[0].number}"
+          or sign.label.text == "st{sign.stops[0].number}")
+    }
+  }
+
   prefix = prefix_unlike(place_labels)
   trail.stops.group_by(stop => trail.corners[stop.corner]).map((disc, stops) => {
     text = "{prefix}{stops[0].number}"
@@ -36,5 +61,31 @@ pub fn Signpost.label_box(self, gap: MinimumGap) -> Rect {
 pub fn territory_of(box: Rect) -> Rect {
   require box.x.low >= 0 and box.y.low >= 0
 
-  box.grown((box.x.high * box.x.high + box.y.high * box.y.high).isqrt() + 1)
+  // Wherever a finger is on the label, its own disc is nearer than one that isn't inside.
+  claim every finger: Point {
+    every other: Point {
+      if box.holds(finger.bounds()) and not result.overlaps(other.bounds()) {
+        squared(finger.x) + squared(finger.y)
+          < squared(other.x - finger.x) + squared(other.y - finger.y)
+      }
+    }
+  }
+
+  reach = (box.x.high * box.x.high + box.y.high * box.y.high).isqrt() + 1
+
+  // All of the label is within reach of its own disc, and none of it is within reach of another.
+  prove every x in 0..=box.x.high { squared(x) <= squared(box.x.high) }
+  prove every y in 0..=box.y.high { squared(y) <= squared(box.y.high) }
+  prove every apart: Int {
+    if apart >= reach or apart <= -reach { squared(apart) >= squared(reach) }
+  }
+
+  prove squared(box.x.high) + squared(box.y.high) < squared(reach)
+  box.grown(reach)
+}
+
+spec fn squared(length: Int) -> Int {
+  claim result >= 0
+
+  length * length
 }
