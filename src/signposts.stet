@@ -73,14 +73,17 @@ pub fn territory_of(box: Rect) -> Rect {
 
   reach = (box.x.high * box.x.high + box.y.high * box.y.high).isqrt() + 1
 
-  // All of the label is within reach of its own disc, and none of it is within reach of another.
+  // No part of the label is farther to the right of its disc than the far corner is.
   prove every x in 0..=box.x.high { squared(x) <= squared(box.x.high) }
+
+  // Nor is any farther back, so all of it is within reach.
   prove every y in 0..=box.y.high { squared(y) <= squared(box.y.high) }
+
+  // Another disc is out of reach, going by just one of the axes.
   prove every apart: Int {
     if apart >= reach or apart <= -reach { squared(apart) >= squared(reach) }
   }
 
-  prove squared(box.x.high) + squared(box.y.high) < squared(reach)
   box.grown(reach)
 }
 
