@@ -280,3 +280,12 @@ test "a slanted walkway doesn't hide something on the same side that's really to
   )
   expect text.contains("On its left is a slanted walkway of at least 0.6 metres, and then Aisle 1.")
 }
+
+test "a pinch inside a U isn't blamed on the slanted walkway outside it" {
+  text = described("""
+    counter,Deli,,,,,,3 1; 9 1; 9 9; 8 9; 8 2; 5 2; 5 9; 3.9 9
+    counter,Till,,1.8,8,1,1,
+    obstacle,Pillar,,7.1,6,0.5,0.5,
+    """)
+  expect text.contains("On its left is a slanted walkway of at least 0.6 metres, and then Till.")
+}

@@ -626,3 +626,51 @@ test "a disc that a stop shares with the checkout has the stop's label" with sce
     expect saved("map/map-1.svg").count("class='trail stop'") == 1
   })
 }
+
+// The paragraph of the description that's about this place.
+fn paragraph_about(name: Str, rows: Str) -> Text {
+  write_file("store", "kind,name,department,x,y,width,depth,corners\n{rows}")
+  expect run_command("store english --out map --paper a3")
+    == CommandResult { stdout: "Saved 1 map sheet, 1 key sheet, key.txt and description.txt.\n" }
+  saved("map/description.txt").lines().first_where(line => line.starts_with("{name} has the label"))
+    else panic("every place has a paragraph")
+}
+
+test "a pillar inside a U-shaped counter isn't said to be on its left" with scenarios {
+  with_tool(() => {
+    rows = """
+      store,Shop,,0,0,12,10,
+      entrance,Way in,,1,0,1,0,
+      counter,Deli,,,,,,3 3; 9 3; 9 8; 8 8; 8 4; 4 4; 4 8; 3 8
+      obstacle,Pillar,,7.1,6,0.5,0.5,
+      aisle,Bread,,0,3,1,5,
+      """
+    expect paragraph_about("Pillar", rows)
+      .contains("On its right is a gap of 0.4 metres, too narrow to walk through, and then Deli.")
+    expect paragraph_about("Deli", rows).ends_with(
+      " On its left is a walkway of 2 metres, and then Bread."
+        + " On its right is a walkway of 3 metres, and then the right wall."
+        + " In front is a walkway of 3 metres, and then the front wall."
+        + " Behind is a walkway of 2 metres, and then the back wall and Pillar."
+    )
+  })
+}
+
+test "what's inside a U is only named on the side that the U opens to" with scenarios {
+  with_tool(() => {
+    rows = """
+      store,Shop,,0,0,18,14,
+      entrance,Way in,,1,0,1,0,
+      counter,Deli,,,,,,5 5; 6 5; 6 9; 12 9; 12 5; 13 5; 13 10; 5 10
+      counter,Cheese,,8,6,2,1,
+      """
+    expect paragraph_about("Cheese", rows)
+      .contains("On its left is a walkway of 2 metres, and then Deli.")
+    expect paragraph_about("Deli", rows).ends_with(
+      " On its left is a walkway of 5 metres, and then the left wall."
+        + " On its right is a walkway of 5 metres, and then the right wall."
+        + " In front is a walkway of 2 metres, and then Cheese."
+        + " Behind is a walkway of 4 metres, and then the back wall."
+    )
+  })
+}
