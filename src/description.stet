@@ -169,9 +169,12 @@ data Nearest { distance: Int, names: List<Text> }
 fn nearest(store: Store, at: Size, side: Side) -> Nearest {
   // Nothing stands in the stretch that's said to be free, and all that's at its end is named.
   claim every other in 0..store.places.size {
-    every ours in store.places[at].region.parts {
+    region = store.places[at].region
+    every ours in region.parts {
       every theirs in store.places[other].region.parts {
-        if other != at and floor_between(ours, theirs, side) is some(distance) {
+        if other != at
+            and looks_out_at(theirs, ours, region, side)
+            and floor_between(ours, theirs, side) is some(distance) {
           result.distance <= distance
             and (result.distance < distance or result.names.has(store.places[other].name))
         }
@@ -184,7 +187,7 @@ fn nearest(store: Store, at: Size, side: Side) -> Nearest {
     result.distance <= floor_to_wall(ours, store.floor, side)
   }
 
-  // Something is named, and all that's named is just that far away.
+  // Something is named, and all that's named is just that far from a face that looks out.
   claim not result.names.is_empty()
   claim every name in result.names {
     region = store.places[at].region
@@ -216,7 +219,7 @@ fn least_distance(ours: Region, theirs: Region, side: Side) -> Size? {
   claim if result is some(least) { is_region_at(least, ours, theirs, side) }
   claim every from in ours.parts {
     every to in theirs.parts {
-      if floor_between(from, to, side) is some(distance) {
+      if looks_out_at(to, from, ours, side) and floor_between(from, to, side) is some(distance) {
         result is some(least) and least <= distance
       }
     }
@@ -264,7 +267,41 @@ spec fn is_wall_at(distance: Int, ours: Region, floor: Rect, side: Side) -> Bool
 spec fn is_region_at(distance: Int, ours: Region, theirs: Region, side: Side) -> Bool {
   any from in ours.parts {
     any to in theirs.parts {
-      floor_between(from, to, side) is some(length) and length == distance
+      looks_out_at(to, from, ours, side)
+        and floor_between(from, to, side) is some(length)
+        and length == distance
     }
+  }
+}
+
+// Whether some straight line runs through both boxes, and never meets the region again once it has
+// left `from` on that side.
+spec fn looks_out_at(to: Rect, from: Rect, ours: Region, side: Side) -> Bool {
+  any line: Int {
+    is_on_line(to, side, line) and is_last_on_line(from, ours.parts, side, line)
+  }
+}
+
+spec fn is_last_on_line(part: Rect, parts: [Rect], side: Side, line: Int) -> Bool {
+  is_on_line(part, side, line) and every other in parts {
+    if is_on_line(other, side, line) { reach(other, side) <= reach(part, side) }
+  }
+}
+
+// A line runs toward that side of the store, between the millimetres `line` and `line + 1`.
+spec fn is_on_line(box: Rect, side: Side, line: Int) -> Bool {
+  match side {
+    :left | :right => box.y.low <= line < box.y.high
+    :front | :back => box.x.low <= line < box.x.high
+  }
+}
+
+// This is greater for a box that reaches farther toward that side.
+spec fn reach(box: Rect, side: Side) -> Int {
+  match side {
+    :left => -box.x.low
+    :right => box.x.high
+    :front => -box.y.low
+    :back => box.y.high
   }
 }

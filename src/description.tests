@@ -162,13 +162,21 @@ table Way | across: Int | along: Int | opening: Str {
 
 fn step(tile: Tile, way: Way) -> Tile { Tile { x: tile.x + way.across, y: tile.y + way.along } }
 
-// Slides a place's tiles along until any of them runs into something. Returns how many free tiles
-// they crossed, and the names of all that they ran into.
+// Whether a straight line from the tile would meet another tile of its place.
+fn looks_at_own(tile: Tile, own: [Tile], way: Way) -> Bool {
+  any gone in 1..tiles_across {
+    own.has(Tile { x: tile.x + gone * way.across, y: tile.y + gone * way.along })
+  }
+}
+
+// Slides a place's outer tiles along until any of them runs into something. Returns how many free
+// tiles they crossed, and the names of all that they ran into.
 fn first_met(floor: TiledFloor, at: Int, way: Way) -> (Int, Text) {
-  var tiles = floor.places()[at], crossed = 0
+  own = floor.places()[at]
+  var tiles = own.filter(tile => not looks_at_own(tile, own, way)), crossed = 0
   loop {
     tiles = tiles.map(tile => step(tile, way))
-    others = tiles.filter_map(tile => floor.owner(tile)).filter(other => other != at)
+    others = tiles.filter_map(tile => floor.owner(tile))
     var names = Set.of(others).keys().sorted().map(other => "{other}")
     if not tiles.all(tile => tile.is_inside()) { names.insert(0, "the {way.name} wall") }
     if names.pop() is some(last) {
