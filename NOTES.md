@@ -30,6 +30,8 @@
     the checkout has none.
 19. A stop's label is on the open floor, on the same sheet as its disc, and nearer to it than to any other.
 20. Both keys give every stop, with the number and the place that route.txt gives it.
+21. What I'm told is on a fixture's side is never measured from a face that looks straight at that same
+    fixture.
 
 ## Other rules that a user would notice
 - All the floor that's left free of aisles, counters and obstacles is where you'd walk. An aisle is

@@ -1,5 +1,6 @@
 // Describes the store in plain sentences, for speech software. The distances are the real ones,
 // from before any edge was lined up or any gap was widened.
+import ./faces { are_all_outer, has_all_outer, is_last_on_line, is_on_line, outer_faces }
 import ./geometry { Axis, Rect }
 import ./legend { Legend }
 import ./map { Drawing }
@@ -202,10 +203,11 @@ fn nearest(store: Store, at: Size, side: Side) -> Nearest {
   ours = store.places[at].region
   to_wall =
     distance_to(ours.bounds(), side.of(store.floor), side) else panic("a place is in the store")
+  outer = outer_faces(ours, side)
   var found = Nearest { distance: to_wall, names: [wall_name(side)] }
   for other_at, other in store.places {
     if other_at == at { continue }
-    distance = least_distance(ours, other.region, side) else continue
+    distance = least_distance(ours, outer, other.region, side) else continue
     if distance < found.distance { found = Nearest { distance, names: [] } }
     if distance == found.distance { found.names.push(other.name) }
   }
@@ -215,7 +217,9 @@ fn nearest(store: Store, at: Size, side: Side) -> Nearest {
 
 fn wall_name(side: Side) -> Text { "the {side.name} wall" }
 
-fn least_distance(ours: Region, theirs: Region, side: Side) -> Size? {
+fn least_distance(ours: Region, outer: [Rect], theirs: Region, side: Side) -> Size? {
+  proved require are_all_outer(outer, ours.parts, side) and has_all_outer(outer, ours.parts, side)
+
   claim if result is some(least) { is_region_at(least, ours, theirs, side) }
   claim every from in ours.parts {
     every to in theirs.parts {
@@ -225,14 +229,34 @@ fn least_distance(ours: Region, theirs: Region, side: Side) -> Size? {
     }
   }
 
-  ours.parts.flat_map(from => theirs.parts.filter_map(to => distance_to(from, to, side))).min()
+  // The first line that a face shares with a box shows which part the face belongs to.
+  prove every face in outer {
+    every to in theirs.parts {
+      if floor_between(face, to, side) is some(distance) {
+        is_region_at(distance, ours, theirs, side)
+      }
+    }
+  } by {
+    if floor_between(face, to, side) is not none {
+      line = if side is :left | :right {
+        max(face.y.low, to.y.low)
+      } else {
+        max(face.x.low, to.x.low)
+      }
+
+      prove is_on_line(face, side, line) and is_on_line(to, side, line)
+    }
+  }
+
+  outer.flat_map(from => theirs.parts.filter_map(to => distance_to(from, to, side))).min()
 }
 
 // Returns none unless `to` lies straight out from that side of `from`.
 fn distance_to(from: Rect, to: Rect, side: Side) -> Size? {
   claim result == floor_between(from, to, side)
 
-  if not from.along(side.axis.other()).overlaps(to.along(side.axis.other())) { return none }
+  level = try from.along(side.axis.other()).shared_with(to.along(side.axis.other()))
+  if level.length() == 0 { return none }
   (ours, theirs) = (from.along(side.axis), to.along(side.axis))
   distance = if side.is_high { theirs.low - ours.high } else { ours.low - theirs.high }
   if distance < 0 { none } else { Size(distance) }
@@ -240,8 +264,8 @@ fn distance_to(from: Rect, to: Rect, side: Side) -> Size? {
 
 // The length of floor that you'd cross, if you can go straight from one box to the other that way.
 spec fn floor_between(from: Rect, to: Rect, side: Side) -> Int? {
-  is_level = from.y.low < to.y.high and to.y.low < from.y.high
-  is_in_line = from.x.low < to.x.high and to.x.low < from.x.high
+  is_level = max(from.y.low, to.y.low) < min(from.y.high, to.y.high)
+  is_in_line = max(from.x.low, to.x.low) < min(from.x.high, to.x.high)
   match side {
     :left if is_level and to.x.high <= from.x.low => from.x.low - to.x.high
     :right if is_level and from.x.high <= to.x.low => to.x.low - from.x.high
@@ -279,29 +303,5 @@ spec fn is_region_at(distance: Int, ours: Region, theirs: Region, side: Side) ->
 spec fn looks_out_at(to: Rect, from: Rect, ours: Region, side: Side) -> Bool {
   any line: Int {
     is_on_line(to, side, line) and is_last_on_line(from, ours.parts, side, line)
-  }
-}
-
-spec fn is_last_on_line(part: Rect, parts: [Rect], side: Side, line: Int) -> Bool {
-  is_on_line(part, side, line) and every other in parts {
-    if is_on_line(other, side, line) { reach(other, side) <= reach(part, side) }
-  }
-}
-
-// A line runs toward that side of the store, between the millimetres `line` and `line + 1`.
-spec fn is_on_line(box: Rect, side: Side, line: Int) -> Bool {
-  match side {
-    :left | :right => box.y.low <= line < box.y.high
-    :front | :back => box.x.low <= line < box.x.high
-  }
-}
-
-// This is greater for a box that reaches farther toward that side.
-spec fn reach(box: Rect, side: Side) -> Int {
-  match side {
-    :left => -box.x.low
-    :right => box.x.high
-    :front => -box.y.low
-    :back => box.y.high
   }
 }
