@@ -674,3 +674,31 @@ test "what's inside a U is only named on the side that the U opens to" with scen
     )
   })
 }
+
+const two_called_checkout = """
+  store,Shop,,0,0,12,10,
+  entrance,Way in,,1,0,1,0,
+  aisle,Bread,,1,3,1,3,
+  aisle,Checkout,,3,1,1,2,
+  counter,Checkout,,9,6,1,2,
+  """
+
+test "you pay at the counter, and not at an aisle or an exit of the same name" with scenarios {
+  with_tool(() => {
+    expect visit(two_called_checkout, "Bread\nCheckout\n")
+      == routed("27.8 metres: Way in, then Bread, then Checkout, then Way in")
+    expect saved("map/route.txt").contains("\nPay here: Checkout, label C E, ")
+
+    rows = two_called_checkout.replace("aisle,Checkout,,3,1,1,2", "exit,Checkout,,3,0,1,0")
+    expect visit(rows, "Bread\nCheckout\n").exit_code == 0
+    expect saved("map/route.txt").contains("\nPay here: Checkout, label C E, ")
+    expect saved("map/route.txt").contains("\nLeave here: Checkout, label C H, ")
+  })
+}
+
+test "if the counter is walled off, an aisle of the same name won't do" with scenarios {
+  with_tool(() => {
+    expect visit("{two_called_checkout}\nobstacle,Wall,,7,0,0.2,10,", "Bread\nCheckout\n")
+      == failure(1, `list: you can't pay: "Checkout" can't be reached`)
+  })
+}
