@@ -8,7 +8,8 @@ const headings = [(1, 0), (0, 1), (-1, 0), (0, -1)]
 
 // The length, and 2 metres for each turn, or none if the trip can't be made.
 pub fn least_cost(store: Store, names: [Text]) -> Int? {
-  checkouts = store.places.filter(place => place.name.starts_with("Checkout"))
+  checkouts =
+    store.places.filter(place => place.kind is :counter and place.name.starts_with("Checkout"))
   listed = checkouts.filter(place => names.has(place.name))
   has_exit = store.places.any(place => place.kind is :exit)
   var last: List<List<Place>> = [wide_doors(store, if has_exit { :exit } else { :entrance })]
@@ -17,7 +18,7 @@ pub fn least_cost(store: Store, names: [Text]) -> Int? {
   }
 
   stops = names
-    .filter(name => not name.starts_with("Checkout"))
+    .filter(name => not checkouts.any(place => place.name == name))
     .map(name => store.places.filter(place => place.name == name))
   var floor = Floor { free: free_points(store) }, costs = List<Int>()
   for entrance in wide_doors(store, :entrance) {

@@ -2,7 +2,7 @@
 import ./geometry { Point, Rect }
 import ./paths { Stretch }
 import ./route { Leg, Route }
-import ./shopping { ShoppingList }
+import ./shopping { ShoppingList, is_checkout }
 import ./spots { Spot }
 import ./store { Kind, Store }
 
@@ -20,6 +20,8 @@ pub fn is_safe(route: Route, store: Store) -> Bool {
 
 // Whether the route stands at each stop, and then at a checkout if you have to pay.
 pub fn is_complete(route: Route, list: ShoppingList, store: Store) -> Bool {
+  claim if result { pays_only_at_checkouts(route, store) }
+
   (stops, checkouts) = (route.legs.first_items(list.stops.size), list.places_to_pay(store))
   is_paid = match route.legs[stops.size..] {
     [_] => checkouts.is_empty()
@@ -30,6 +32,7 @@ pub fn is_complete(route: Route, list: ShoppingList, store: Store) -> Bool {
   is_paid
     and list.stops.all(stop => stops.any(leg => stop.places.has(leg.to.place)))
     and route.legs.all(leg => is_at_place(leg.to, store))
+    and route.legs.all(leg => leg.purpose is not :pay or is_checkout(store.places[leg.to.place]))
 }
 
 // Each stretch begins where you are, and each leg ends at its spot.
@@ -63,6 +66,12 @@ fn is_clear(stretch: Stretch, store: Store) -> Bool {
   swept = Rect.between(stretch.from, stretch.to()).grown(300)
   store.floor.holds(swept)
     and store.places.all(place => place.region.parts.all(part => not part.overlaps(swept)))
+}
+
+pub spec fn pays_only_at_checkouts(route: Route, store: Store) -> Bool {
+  every leg in route.legs {
+    if leg.purpose is :pay { is_checkout(store.places[leg.to.place]) }
+  }
 }
 
 // At every millimetre of the way, a 60 cm square around you is inside the walls and off all places.

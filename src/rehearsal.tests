@@ -1,4 +1,5 @@
 import ./samples { jumbled, shop, some_names, strewn }
+import ./shopping { Errand }
 
 const rows = """
   entrance,In,,1,0,2,0,
@@ -45,6 +46,13 @@ test "a missed stop or checkout is caught, and so is facing away from one" {
   }
 
   expect not is_complete(route, just_tea(), shop(rows))
+}
+
+test "paying at anything but a checkout counter is caught, even if the list allows it" {
+  list = ShoppingList { ..just_tea(), checkouts: [Errand { name: "Checkout", places: [2] }] }
+  expect is_complete(to_tea(), list, shop(rows))
+  other = each("aisle,Checkout", "obstacle,Checkout", "counter,Deli")
+  expect not is_complete(to_tea(), list, shop(rows.replace("counter,Checkout", other)))
 }
 
 test "any route that's found passes, among shapes of any kind" (seed: u32) {

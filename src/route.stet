@@ -3,7 +3,7 @@ import ./lanes { Area, find_areas }
 import ./ordering { orders_to_try }
 import ./paths { Arrival, Paths, Start, Stretch }
 import ./problem { Problem }
-import ./rehearsal { is_complete, is_safe, never_collides }
+import ./rehearsal { is_complete, is_safe, never_collides, pays_only_at_checkouts }
 import ./shopping { ShoppingList }
 import ./spots { Spot, spots_at }
 import ./store { Kind, Place, Store, narrowest_walkway }
@@ -22,6 +22,7 @@ pub fn Route.length(self) -> Int {
 pub fn Route.plan(store: Store, list: ShoppingList) -> Route {
   claim if succeeds { is_safe(result, store) and is_complete(result, list, store) }
   claim if succeeds { never_collides(result, store) }
+  claim if succeeds { pays_only_at_checkouts(result, store) }
 
   plans = trips_for(store, list).flat_map(trip => plans_for(store, trip.spots, list.stops.size))
   best = plans.min_by(plan => plan.cost) else panic("a list with no trip is refused")

@@ -69,10 +69,7 @@ fn cost_of(route: Route) -> Int {
   route.length() + 2000 * route.legs.sum(leg => max(leg.stretches.size - 1, 0))
 }
 
-test "a route costs what the best one does when it's paced out, or else there's none" (seed: u32) {
-  set_time_limit(120s)
-  store = cramped(seed)
-  names = some_names(store, seed, each(1, 2, 3, 5))
+fn expect_as_paced(store: Store, names: [Text]) {
   best = pacing.least_cost(store, names)
   route = Route.plan(store, ShoppingList.read(names.join("\n"), store)) catch _ {
     expect best is none
@@ -80,6 +77,23 @@ test "a route costs what the best one does when it's paced out, or else there's 
   }
 
   expect best == cost_of(route)
+}
+
+test "a route costs what the best one does when it's paced out, or else there's none" (seed: u32) {
+  set_time_limit(120s)
+  store = cramped(seed)
+  expect_as_paced(store, some_names(store, seed, each(1, 2, 3, 5)))
+}
+
+test "that holds when places of any kind have a checkout's name" (seed: u32) {
+  set_time_limit(120s)
+  var store = cramped(seed), rng = random.new(seed)
+  for edit place in store.places {
+    if rng.chance(0.6) { place.name = "Checkout {rng.below(2)}" }
+    if not place.kind.is_door { place.kind = [Kind.counter, :aisle, :obstacle][rng.below(3)] }
+  }
+
+  expect_as_paced(store, some_names(store, seed, each(1, 3)))
 }
 
 // Bays along the back wall, at these distances from the left in decimetres, and a list of them all.

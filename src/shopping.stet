@@ -10,10 +10,14 @@ pub data Errand { name: Text, places: List<Size> }
 pub data ShoppingList { stops: List<Errand>, checkouts: List<Errand> }
 
 pub fn is_checkout(place: Place) -> Bool {
+  claim if result { place.kind is :counter }
+
   place.kind is :counter and unicode.name_key(place.name).starts_with("checkout")
 }
 
 pub fn ShoppingList.read(text: Str, store: Store) -> ShoppingList {
+  claim if succeeds { result.has_only_real_checkouts(store) }
+
   var named = Map<Text, List<Size>>()
   for at, place in store.places { named.get_or_insert(key_of(place.name), []).push(at) }
 
@@ -38,6 +42,20 @@ fn key_of(name: Str) -> Text { unicode.name_key(unicode.words(name).join(" ")) }
 
 // The checkouts that you'd pay at: those on the list, or else all that the store has.
 pub fn ShoppingList.places_to_pay(self, store: Store) -> List<Size> {
+  claim if @has_only_real_checkouts(store) {
+    every at in result { is_checkout_at(at, store) }
+  }
+
   if @checkouts.is_empty() { return store.positions_where(place => is_checkout(place)) }
   @checkouts.flat_map(errand => errand.places)
+}
+
+spec fn ShoppingList.has_only_real_checkouts(self, store: Store) -> Bool {
+  every errand in @checkouts {
+    every at in errand.places { is_checkout_at(at, store) }
+  }
+}
+
+spec fn is_checkout_at(at: Int, store: Store) -> Bool {
+  0 <= at < store.places.size and is_checkout(store.places[at])
 }
