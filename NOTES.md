@@ -32,6 +32,7 @@
 20. Both keys give every stop, with the number and the place that route.txt gives it.
 21. What I'm told is on a fixture's side is never measured from a face that looks straight at that same
     fixture.
+22. I only ever pay at a checkout counter.
 
 ## Other rules that a user would notice
 - All the floor that's left free of aisles, counters and obstacles is where you'd walk. An aisle is

@@ -3,7 +3,7 @@ import unicode
 import ./problem { Problem }
 import ./store { Place, Store }
 
-// A name as the list has it, and the positions of the places that share it. Any one will do.
+// A name as the list has it, and the positions of the places that it stands for. Any one will do.
 pub data Errand { name: Text, places: List<Size> }
 
 // Both are in the list's order, without repeats.
@@ -28,9 +28,12 @@ pub fn ShoppingList.read(text: Str, store: Store) -> ShoppingList {
 
     places = named.get(key)
       else fail Problem { message: "the store has no place called \"{name}\"" }
-    is_for_paying = places.any(at => is_checkout(store.places[at]))
-    edit errands = if is_for_paying { list.checkouts } else { list.stops }
-    errands.push(Errand { name, places })
+    checkouts = places.filter(at => is_checkout(store.places[at]))
+    if checkouts.is_empty() {
+      list.stops.push(Errand { name, places })
+    } else {
+      list.checkouts.push(Errand { name, places: checkouts })
+    }
   }
 
   if seen.is_empty() { fail Problem { message: "the shopping list is empty" } }
