@@ -702,3 +702,21 @@ test "if the counter is walled off, an aisle of the same name won't do" with sce
       == failure(1, `list: you can't pay: "Checkout" can't be reached`)
   })
 }
+
+// A run is refused, and leaves this file and the earlier map beside it as they were.
+fn expect_copy_kept(name: Str, mine: Str) {
+  earlier = map_files.map(file => saved("out/{file}"))
+  write_file("out/{name}", mine)
+  expect run_command("kiosk english -o out --paper a3")
+    == failure(3, "couldn't save to out: it holds {name}, which isn't part of a map")
+  expect saved("out/{name}") == mine
+  expect map_files.map(file => saved("out/{file}")) == earlier
+}
+
+test "a copy of a sheet with zeros before its number is kept" with scenarios {
+  with_tool(() => {
+    expect run_command("kiosk english -o out").exit_code == 0
+    (original, name) = each(("map-1.svg", "map-01.svg"), ("key-1.svg", "key-001.svg"))
+    expect_copy_kept(name, saved("out/{original}"))
+  })
+}
