@@ -720,3 +720,20 @@ test "a copy of a sheet with zeros before its number is kept" with scenarios {
     expect_copy_kept(name, saved("out/{original}"))
   })
 }
+
+test "a real file is kept under any name that no run saves, even if its title agrees"
+    with scenarios {
+  with_tool(() => {
+    expect run_command("kiosk english -o out").exit_code == 0
+
+    // One character is put in, swapped or left out, anywhere in the name.
+    original = each(map_files)
+    (at, dropped) = (each(0..original.size), each(0, 1))
+    name = "{original[..at]}{each("", "0", "+", "-", "M")}{original[at + dropped..]}"
+    if name == original or name is "map-10.svg" | "key-10.svg" { return }
+
+    number = name.trim_suffix(".svg").cut('-').1?.to_int() else 1
+    retitled = saved("out/{original}").replace(", Kiosk</title>", " {number} of 2, Kiosk</title>")
+    expect_copy_kept(name, retitled)
+  })
+}
