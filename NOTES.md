@@ -19,7 +19,8 @@
 9. A place's label is inside its own fixture, or outside its own door, and the key says which place it is.
 10. The wall breaks at each door and nowhere else, and the doors come in their real order.
 11. If the description gives me a walkway, nothing stands in it before the thing that it names.
-12. A run never removes a file that an earlier run didn't save.
+12. A run never removes a file that an earlier run didn't save, or whose name no run saves. The one limit
+    is a file that arrives during the save itself.
 13. No column that I filled in is dropped from the store's list without my being told, except my notes.
 14. A walkway is drawn as a walkway, whatever the order of my list.
 15. A route never sends me through anything, or through a gap or a door under 60 cm.

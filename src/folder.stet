@@ -38,9 +38,12 @@ pub fn save(made: Atlas, folder: Path, inputs: [Path]) {
 
 fn add_sheets(edit tree: file_trees.TreeWriter, kind: Str, sheets: [Sheet]) {
   for at, sheet in sheets {
-    tree.add_file("{kind}-{at + 1}.svg", add => add(svg.render(sheet)))
+    tree.add_file(sheet_name(kind, u64(at + 1)), add => add(svg.render(sheet)))
   }
 }
+
+// Sheets are numbered from 1.
+fn sheet_name(kind: Str, number: u64) -> Text { "{kind}-{number}.svg" }
 
 // Something in the folder that this program didn't write, and so mustn't remove.
 fn find_foreign_file(folder: Path, inputs: [Path]) -> Text? {
@@ -65,6 +68,8 @@ fn is_ours(name: Str, path: Path) -> Bool {
   digits = rest.strip_suffix(".svg") else return false
   number = digits.to_u64() else return false
   kind is "map" | "key"
+    and number >= 1
+    and name == sheet_name(kind, number)
     and svg.title_of(read(path)) is some(title)
     and is_title_of(title, capitalized(kind), number)
 }
