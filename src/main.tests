@@ -737,3 +737,16 @@ test "a real file is kept under any name that no run saves, even if its title ag
     expect_copy_kept(name, retitled)
   })
 }
+
+test "a pillar at the middle of the near side doesn't send you round to the far one"
+    with scenarios {
+  with_tool(() => {
+    rows = """
+      store,Shop,,0,0,10,14,
+      entrance,Way in,,1,0,2,0,
+      aisle,Tea,,4,2,1,10,
+      obstacle,Pillar,,3.6,6.9,0.4,0.4,
+      """
+    expect visit(rows, "Tea\n") == routed("16 metres: Way in, then Tea, then Way in")
+  })
+}

@@ -34,3 +34,13 @@ test "you stand inside a door's middle or not at all, on a whole centimetre" {
   expect stands("door,Toilets,,20,4,0,1.25,") == [(19_700, 4620, :right)]
   expect stands("entrance,Way in,,1,0,4,0,\nobstacle,Post,,3.2,0.5,0.1,0.1,").is_empty()
 }
+
+test "each of the longest sides offers the spots nearest its own middle" {
+  tea = "aisle,Tea,,4,0,1,9,"
+  expect stands("aisle,Tea,,4,1,1,8,\nobstacle,Pillar,,3.6,4.9,0.4,0.4,")
+    == [(3700, 4600, :right), (5300, 5000, :left)]
+
+  // However far off the middle that is, it beats the middle of a shorter side.
+  expect stands("{tea}\nobstacle,Bins,,3,0,1,8.7,\nobstacle,Crates,,5,0,1,8,")
+    == [(3700, 9000, :right), (5300, 8300, :left)]
+}
