@@ -34,6 +34,11 @@ pub fn least_cost(store: Store, names: [Text]) -> Int? {
   costs.min()
 }
 
+// Where you could stand to use the place, if you set out from this point.
+pub fn stands_from(start: Point, place: Place, store: Store) -> List<Point> {
+  stands(place, store, costs_from(start, free_points(store)))
+}
+
 fn wide_doors(store: Store, kind: Kind) -> List<Place> {
   store.places.filter(place => place.kind == kind and place.sides.any(side => length(side) >= 600))
 }
@@ -70,20 +75,27 @@ fn stands(place: Place, store: Store, reached: Map<Point, Int>) -> List<Point> {
     return [inside(place, store)].filter(point => reached.has(point))
   }
 
-  var found = List<((Int, Int), Point)>()
-  for side in place.sides {
-    (dx, dy) = ((side.to.x - side.from.x).sign(), (side.to.y - side.from.y).sign())
-    for gone in 0..=length(side) by pace {
-      // The corners go anticlockwise, so the floor is on the right.
-      point = Point { x: side.from.x + dx * gone + dy * 300, y: side.from.y + dy * gone - dx * 300 }
-      if reached.has(point) {
-        found.push(((-length(side), (2 * gone - length(side)).abs()), point))
-      }
-    }
+  sides = place.sides.filter(side => not offered_by(side, reached).is_empty())
+  longest = sides.map(side => length(side)).max()
+  sides.filter(side => longest == length(side)).flat_map(side => offered_by(side, reached))
+}
+
+// Paces out from the side's middle in both directions, until there's somewhere to stand.
+fn offered_by(side: Segment, reached: Map<Point, Int>) -> List<Point> {
+  (dx, dy) = ((side.to.x - side.from.x).sign(), (side.to.y - side.from.y).sign())
+  middle = length(side) / 2
+  for off in 0..=middle by pace {
+    // The corners go anticlockwise, so the floor is on the right.
+    points = [middle - off, middle + off].map(gone => Point {
+      x: side.from.x + dx * gone + dy * 300,
+      y: side.from.y + dy * gone - dx * 300,
+    })
+
+    free = Set.of(points).keys().filter(point => reached.has(point))
+    if not free.is_empty() { return free }
   }
 
-  best = found.map(((rank, _)) => rank).min()
-  found.filter(((rank, _)) => best == rank).map(((_, point)) => point)
+  []
 }
 
 fn costs_from(start: Point, free: Set<Point>) -> Map<Point, Int> {

@@ -1,5 +1,6 @@
 import ./lanes { find_areas }
-import ./samples { shop }
+import ./pacing
+import ./samples { cramped, shop }
 
 // Where you'd stand for the first place, if you set out from the back right corner.
 fn stands(rows: Str) -> List<(Int, Int, Side)> {
@@ -43,4 +44,17 @@ test "each of the longest sides offers the spots nearest its own middle" {
   // However far off the middle that is, it beats the middle of a shorter side.
   expect stands("{tea}\nobstacle,Bins,,3,0,1,8.7,\nobstacle,Crates,,5,0,1,8,")
     == [(3700, 9000, :right), (5300, 8300, :left)]
+}
+
+test "the spots on offer are those found by pacing out each side" (seed: u32) {
+  set_time_limit(120s)
+  store = cramped(seed)
+  for area in find_areas(store) {
+    lane = area.lanes[0]
+    start = Point.on(lane.axis, lane.span.low, lane.across)
+    for at, place in store.places {
+      expect Set.of(spots_at(store, area, at).map(spot => spot.point))
+        == Set.of(pacing.stands_from(start, place, store))
+    }
+  }
 }
