@@ -11,8 +11,8 @@ pub fn spots_at(store: Store, area: Area, place: Size) -> List<Spot> {
   if store.places[place].kind.is_door { return spots_at_door(store, area, place) }
 
   options = store.places[place].region.outline().flat_map(side => options_by(side, area, place))
-  best = options.min_by(option => option.rank()) else return []
-  options.filter(option => option.rank() == best.rank()).map(option => option.spot)
+  longest = options.map(option => option.side_length).max()
+  options.filter(option => longest == option.side_length).map(option => option.spot)
 }
 
 fn spots_at_door(store: Store, area: Area, place: Size) -> List<Spot> {
@@ -25,14 +25,12 @@ fn spots_at_door(store: Store, area: Area, place: Size) -> List<Spot> {
 
 data Option { spot: Spot, side_length: Int, from_middle: Int }
 
-fn Option.rank(self) -> (Int, Int) { (-@side_length, @from_middle) }
-
-// The spot nearest the side's middle, on each lane that skirts it. No lane can run on the inner
-// side of it, since the fixture is there.
+// The spots nearest the side's middle, of those on the lanes that skirt it. No lane can run on the
+// inner side of it, since the fixture is there.
 fn options_by(side: Rect, area: Area, place: Size) -> List<Option> {
   axis = side.long_axis()
   (span, edge) = (side.along(axis), side.along(axis.other()).low)
-  area.lanes.filter_map(lane => {
+  options = area.lanes.filter_map(lane => {
     if lane.axis != axis or (lane.across - edge).abs() != elbow_room { return none }
     free = try lane.span.shared_with(span)
     nearest = span.middle().clamp(free.low, free.high)
@@ -43,6 +41,9 @@ fn options_by(side: Rect, area: Area, place: Size) -> List<Option> {
       from_middle: (nearest - span.middle()).abs(),
     }
   })
+
+  least = options.map(option => option.from_middle).min()
+  options.filter(option => least == option.from_middle)
 }
 
 // Steps are given to the centimetre, so a middle that falls on a half would make them drift.
