@@ -750,3 +750,41 @@ test "a pillar at the middle of the near side doesn't send you round to the far 
     expect visit(rows, "Tea\n") == routed("16 metres: Way in, then Tea, then Way in")
   })
 }
+
+test "blank rows and no-break spaces leave no trace in what's saved" with scenarios {
+  with_tool(() => {
+    list = """
+      kind,name,department\u{a0},x,y,width,depth,corners
+      store,Shop,,0,0,12,10,
+      entrance,Way in,,1,0,1,0,
+      ,,,,,,,
+      aisle,Cans,Grocery,4\u{a0},2,1,6,\u{a0}
+      counter,Deli,Fresh,\u{a0},,,,7 8; 11 8; 11 4; 12 4; 12 9; 7 9
+      ,,,,,,,
+      """
+    plain = files_for(list.replace("\u{a0}", "").replace("\n,,,,,,,", ""))
+    write_file("english", "{english_table},\n")
+    expect files_for(list) == plain
+  })
+}
+
+test "a message counts the lines of blank rows" with scenarios {
+  with_tool(() => {
+    write_file(
+      "store",
+      """
+        kind,name,department,x,y,width,depth,corners
+        store,Shop,,0,0,12,10,
+        entrance,Way in,,1,0,1,0,
+        ,,,,,,,
+        aisle,Cans,,4,2,1,6,
+        , ,\u{a0},,,,,
+        shelf,Jars,,7,2,1,6,
+        """,
+    )
+    expect run_command("store english --out map --paper a3") == failure(
+      1,
+      `store: line 7: the kind "shelf" isn't one of store, aisle, counter, obstacle, entrance, exit, door`,
+    )
+  })
+}
