@@ -1,4 +1,5 @@
-import ./samples { english, english_table, shown }
+import random
+import ./samples { english, english_table, shown, with_blank_rows }
 
 test "words are spelled without capitals, and numbers get their sign" {
   expect shown(english().spell("Tea & Café")) == "⠞⠑⠁ ⠈⠯ ⠉⠁⠋⠘⠌⠑"
@@ -75,6 +76,23 @@ test "a table that would mislead a reader is refused" {
 test "the table may have other columns" {
   with_remarks = english_table.lines().map(line => "{line},remark").join("\n")
   expect Code.read(with_remarks) == english()
+}
+
+test "a blank row of any length is skipped, and its line is counted" (seed: u32) {
+  var rng = random.new(seed)
+  (with_rows, with_gaps) = with_blank_rows(edit rng, english_table.lines().map(line => "{line}"))
+  expect Code.read(with_rows) == english()
+  expect Code.read("{with_rows}b,12") fails Problem {
+    message: "line {with_gaps.count("\n") + 1}: \"b\" is listed twice",
+  }
+}
+
+test "a row with only a remark isn't blank, and nor is one that gives a space some dots" {
+  expect Code.read("character,dots,remark\n,,ask Jo") fails Problem {
+    message: `line 2: "" isn't one character, or the word number or letter`,
+  }
+
+  expect shown(Code.read("{english_table}\u{a0},36").spell("\u{a0}")) == "⠤"
 }
 
 test "digits with cells of their own need no signs" {

@@ -1,4 +1,5 @@
 import random
+import ./samples { some_spaces, with_blank_rows }
 
 const heading = "kind,name,department,x,y,width,depth\nstore,Shop,,0,0,20,10\n"
 
@@ -179,6 +180,64 @@ test "a lost column is named before a missing one or a short row, but after a st
     and message.starts_with(`the column "title" would be lost`)
   expect answer_to(list + `aisle,12" pizzas,1,1,1,1`) is :refused(message)
     and message.starts_with("an unquoted cell contains a quote, on line 3")
+}
+
+// The known columns and perhaps another, in any order, and perhaps with a mistake.
+fn some_columns(edit rng: random.Rng) -> List<Column> {
+  var columns = known_columns()
+  if rng.chance(0.5) {
+    title = ["notes", "supplier", "", "x"][rng.below(4)]
+    columns.push(Column { heading: title, cells: ["", ["", "Acme"][rng.below(2)], ""] })
+  }
+
+  if rng.chance(0.5) {
+    columns[rng.below(columns.size)].cells[rng.below(3)] = ["-1", "", "1"][rng.below(3)]
+  }
+
+  rng.shuffle(edit columns)
+  columns
+}
+
+test "spaces of any kind around cells and headings change neither a store nor a refusal" (
+  seed: u32,
+) {
+  var rng = random.new(seed)
+  for _ in 0..20 {
+    var columns = some_columns(edit rng)
+    plain = answer_to(list_of(columns))
+    for edit column in columns {
+      column.heading = some_spaces(edit rng) + column.heading + some_spaces(edit rng)
+      for edit cell in column.cells { cell = some_spaces(edit rng) + cell + some_spaces(edit rng) }
+    }
+
+    expect answer_to(list_of(columns)) == plain
+  }
+}
+
+test "a blank row of any length is just like an empty line" (seed: u32) {
+  var rng = random.new(seed)
+  for _ in 0..20 {
+    lines = list_of(some_columns(edit rng)).lines().map(line => "{line}")
+    (with_rows, with_gaps) = with_blank_rows(edit rng, lines)
+    expect answer_to(with_rows) == answer_to(with_gaps)
+  }
+}
+
+test "a mistake keeps its line after blanks that have line breaks in them" {
+  expect refusal("\"\n\",,\naisle,Tea,\"\r\n\",1,1,1,1\naisle,Jam,,19,1,2,1")
+    == "line 7: Jam reaches outside the store"
+}
+
+test "a row with only a note is refused, and so is a blank row above the headings" {
+  list = "kind,name,x,y,width,depth,notes\nstore,Shop,0,0,20,10,\n"
+  expect answer_to("{list},,,,,,ask Jo") is :refused(message)
+    and message.starts_with(`line 3: the kind "" isn't one of`)
+  expect answer_to(",,,,,,\n{list}") is :refused(message)
+    and message.starts_with("column 1, which has no heading, would be lost")
+}
+
+test "a bad number is named before a stray quote on a later line" {
+  expect refusal("aisle,Tea,,one,1,1,1\naisle,12\" pizzas,,5,1,1,1").ends_with("on line 3")
 }
 
 fn with_corners(rows: Str) -> Store {

@@ -207,3 +207,28 @@ fn random_row(edit rng: random.Rng, number: Int, width: Int, depth: Int) -> Text
   listed = corners.map(((a, b)) => "{metres(a)} {metres(b)}").join(";")
   "counter,Counter {number},{department},,,,,{listed}"
 }
+
+// Up to two spaces of any kind, short of a line break.
+pub fn some_spaces(edit rng: random.Rng) -> Text {
+  spaces = " \t\u{a0}\u{1680}\u{2003}\u{2007}\u{2009}\u{202f}\u{205f}\u{3000}".char_list()
+  List.filled_by(rng.below(3), _ => "{spaces[rng.below(spaces.size)]}").join("")
+}
+
+// The lines with blank rows of any length strewn after the first, and then the same lines with an
+// empty one in place of each of those rows.
+pub fn with_blank_rows(edit rng: random.Rng, lines: [Text]) -> (Text, Text) {
+  var with_rows = "", with_gaps = ""
+  ending = if rng.chance(0.5) { "\n" } else { "\r\n" }
+  for line in lines {
+    with_rows.add("{line}{ending}")
+    with_gaps.add("{line}{ending}")
+    while rng.chance(0.3) {
+      quote = if rng.chance(0.2) { "\"" } else { "" }
+      cells = List.filled_by(rng.between(1, 10), _ => "{quote}{some_spaces(edit rng)}{quote}")
+      with_rows.add("{cells.join(",")}{ending}")
+      with_gaps.add(ending)
+    }
+  }
+
+  (with_rows, with_gaps)
+}
