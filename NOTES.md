@@ -79,6 +79,10 @@
 - Departments' names are matched whatever their case. A door's department is ignored.
 - A cell or a heading that has only spaces, of any kind, is blank. Columns that are ignored may share a
   heading, but a known heading can't be repeated. The braille table's other columns are all ignored.
+- A blank row is skipped however many cells it has. One above the headings is refused, unless it's an
+  empty line.
+- The numbers in a corners cell are parted by ordinary spaces or tabs, and only those are ignored around a
+  cell of the braille table.
 - A column that would be lost is reported before any other mistake in the list, unless the file can't
   be split into cells at all, as with a stray quotation mark.
 - No length may be over 10,000 metres.

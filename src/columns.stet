@@ -10,7 +10,7 @@ import ./words { listed }
 pub fn set_aside_unknown(text: Str, known: [Text]) -> Text {
   var reader = csv.reader(text, ',')
   if not reader.next() { return text }
-  (headings, heading_row) = (reader.row, reader.row_number)
+  (headings, heading_row) = (reader.row.map(cell => "{unicode.trim(cell)}"), reader.row_number)
   names = headings.map(heading => column_name(heading))
   unknown = List.filled_by(names.size, at => at).filter(at => not known.has(names[at]))
   if unknown.is_empty() { return text }
@@ -26,17 +26,17 @@ pub fn set_aside_unknown(text: Str, known: [Text]) -> Text {
   csv.with_changes(text, csv.Writer.for_programs(','), numbered)
 }
 
-fn is_note(heading: Str) -> Bool { unicode.trim(heading).lower_ascii().starts_with("note") }
+fn is_note(heading: Str) -> Bool { heading.lower_ascii().starts_with("note") }
 
 fn is_filled(rows: [List<Text>], at: Int) -> Bool {
   rows.any(row => row.get(at) is some(cell) and not unicode.trim(cell).is_empty())
 }
 
 fn lost_column(heading: Str, position: Int, known: [Text]) -> Problem {
-  column = if unicode.trim(heading).is_empty() {
+  column = if heading.is_empty() {
     "column {position}, which has no heading,"
   } else {
-    "the column \"{heading.trim()}\""
+    "the column \"{heading}\""
   }
 
   Problem {

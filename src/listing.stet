@@ -34,7 +34,7 @@ pub fn read_store(text: Str) -> Store {
     }
   }
 
-  rows = read_rows<Row>(list, optional_columns: ["department", "corners"])
+  rows = read_rows<Row>(list, optional_columns: ["department", "corners"], trims_any_space: true)
   [(store_line, store_row)] = rows.filter(((_, row)) => row.is_store())
     else fail Problem { message: "the list needs exactly one row whose kind is store" }
   var store = empty_store(store_row) catch e { fail Problem.on_line(store_line, e.message) }
@@ -96,7 +96,7 @@ fn add_place(edit store: Store, edit footprints: List<Footprint>, row: Row) {
   }
 
   // A door has no floor of its own, and so no texture.
-  has_department = not kind.is_door and not unicode.trim(row.department).is_empty()
+  has_department = not kind.is_door and not row.department.is_empty()
   department: Size? = if has_department {
     find_or_add(edit store.departments, read_name(row.department))
   } else {
