@@ -87,6 +87,11 @@ test "a blank row of any length is skipped, and its line is counted" (seed: u32)
   }
 }
 
+test "a stray quote is reported on its own line, though the comma's quotes pair up with it" {
+  expect refusal("b,12", " , \nb,\"12")
+    == "a row has a different number of cells than the header, on line 4"
+}
+
 test "a row with only a remark isn't blank, and nor is one that gives a space some dots" {
   expect Code.read("character,dots,remark\n,,ask Jo") fails Problem {
     message: `line 2: "" isn't one character, or the word number or letter`,

@@ -18,13 +18,12 @@ pub fn read_rows<T: csv.Csv + Owned>(
   trims_any_space: Bool = false,
 ) -> List<(Int, T)> {
   options = csv.RecordOptions { allow_missing: optional_columns, trim_cells: true }
-  (readable, unreadable) = without_blanks(text, trims_any_space)
+  tidied = without_blanks(text, trims_any_space)
   var rows = List<(Int, T)>()
   {
-    var reader = csv.named_reader(readable, ',')
+    var reader = csv.named_reader(tidied, ',')
     reader.rename_columns(heading => column_name(heading))
     while reader.next() { rows.push((reader.line, reader.decode<T>(options))) }
-    if unreadable is some(reason) { fail reason }
   } catch e {
     fail Problem { message: "{e}" }
   }
@@ -32,21 +31,24 @@ pub fn read_rows<T: csv.Csv + Owned>(
   rows
 }
 
-// Writes out the headings and the rows that aren't blank, each on the line where it was. If a row
-// can't be split into cells, this stops there, and also returns the reason.
-fn without_blanks(text: Str, trims_any_space: Bool) -> (Text, csv.ParseError?) {
-  var reader = csv.reader(text, ','), writer = csv.Writer.for_programs(',')
-  var kept = "", line = 1
-  while (reader.next() catch e { return (kept, e) }) {
-    trimmed = reader.row.map(cell => "{unicode.trim(cell)}")
-    is_below_headings = not kept.is_empty()
-    if is_below_headings and trimmed.all(cell => cell.is_empty()) { continue }
+// Rewrites each row on the lines where it stands, so that messages give the file's own numbers. A
+// blank row becomes an empty line, which the CSV reader skips.
+fn without_blanks(text: Str, trims_any_space: Bool) -> Text {
+  var reader = csv.reader(text, ','), writer = csv.Writer.for_programs(',', line_ending: :lf)
+  var lines = text.split('\n').map(line => "{line}"), is_headings = true
 
-    writer.write_row(if trims_any_space { trimmed } else { reader.row })
-    added = "\n".repeat(reader.line - line) + writer.take_text()
-    kept.add(added)
-    line += added.count("\n")
+  // A row that can't be split into cells is left as it is, for `read_rows` to refuse in its turn.
+  while (reader.next() catch _ { false }) {
+    trimmed = reader.row.map(cell => "{unicode.trim(cell)}")
+    if is_headings or trimmed.any(cell => not cell.is_empty()) {
+      writer.write_row(if trims_any_space { trimmed } else { reader.row })
+    }
+
+    written = writer.take_text().split('\n').map(line => "{line}")
+    line_breaks = reader.row.sum(cell => cell.count("\n"))
+    for at in 0..=line_breaks { lines[reader.line - 1 + at] = written.get(at) else "" }
+    is_headings = false
   }
 
-  (kept, none)
+  lines.join("\n")
 }
