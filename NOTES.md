@@ -1,10 +1,11 @@
 # Notes
 
 ## Open questions
-- Should a stop's label be its bare number? Aisle 3 already has the label 3, and every label has to be
-  unique. So for now stop 3 is s3, and the places keep the labels that they have without `--visit`.
-- Should an entry under "Stops" say which map sheet its disc is on, as those under "Labels" do? The
-  ticket doesn't list that, so for now it doesn't.
+- Should "too narrow to walk through" go by one side of a slanted fixture alone? The distance and the name
+  come from the faces that look out. But a slanted walkway is still called too narrow if the two listed
+  outlines come within 60 cm anywhere, even inside a U. So a Deli at `3 1; 9 1; 9 9; 8 9; 8 2; 5 2; 5 9; 3.9 9`
+  has "a gap of 0.2 metres" on its left, where there's a metre, if its neighbour hooks round into it, as
+  `1.8 8; 2.8 8; 2.8 10; 7 10; 7 6; 7.6 6; 7.6 11; 1.8 11` does. That errs toward warning me, so for now it stays.
 
 ## Rules that must always hold
 1. Braille is always the size that my fingers know, however big the store or small the paper.
@@ -113,4 +114,4 @@
 - A stop's label is always just above its disc and to the right. Every part of it is nearer to that disc
   than to any other, even one on the next sheet.
 - "Stops" is the last section of each key. Its entries are in the order of their first stops, and each
-  names all the stops at its disc, even one that I come back for later.
+  names all the stops at its disc, even one that I come back for later. It names no map sheet.
