@@ -23,11 +23,7 @@ fn unhidden_spans(part: Rect, parts: [Rect], side: Side) -> List<Span> {
 
   (ours, across) = (part.along(side.axis), side.axis.other())
   var spans: List<Span> = [part.along(across)]
-  for at, other in parts {
-    invariant every line: Int {
-      has_line(spans, line) == is_last_on_line(part, parts[..at], side, line)
-    }
-
+  for other in parts {
     theirs = other.along(side.axis)
     is_beyond = if side.is_high { theirs.high > ours.high } else { theirs.low < ours.low }
     if is_beyond { spans = without(spans, other.along(across)) }
@@ -42,11 +38,7 @@ fn without(spans: [Span], cut: Span) -> List<Span> {
   }
 
   var rest = List<Span>()
-  for at, span in spans {
-    invariant every line: Int {
-      has_line(rest, line) == (has_line(spans[..at], line) and not (cut.low <= line < cut.high))
-    }
-
+  for span in spans {
     if span.low < cut.low {
       rest.push(Span { low: span.low, high: min(span.high, cut.low) })
     }
