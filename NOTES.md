@@ -1,51 +1,44 @@
 # Notes
 
-## Open questions
-- Should "too narrow to walk through" go by one side of a slanted fixture alone? The distance and the name
-  come from the faces that look out. But a slanted walkway is still called too narrow if the two listed
-  outlines come within 60 cm anywhere, even inside a U. So a Deli at `3 1; 9 1; 9 9; 8 9; 8 2; 5 2; 5 9; 3.9 9`
-  has "a gap of 0.2 metres" on its left, where there's a metre, if its neighbour hooks round into it, as
-  `1.8 8; 2.8 8; 2.8 10; 7 10; 7 6; 7.6 6; 7.6 11; 1.8 11` does. That errs toward warning me, so for now it stays.
-
 ## Rules that must always hold
+The sheets keep these with or without a trail.
+
 1. Braille is always the size that my fingers know, however big the store or small the paper.
-2. Two raised marks that aren't joined are never closer than the minimum gap.
-3. No two places or discs share a label, and each label on the map has exactly one entry in the key.
-4. If I can walk between two things in the store, my finger can pass between them on the map.
-5. The aisles come in the same order on the map as in the store.
-6. Departments that touch never feel the same.
-7. Each "From left to right" or "From front to back" sentence names the aisles in an order that I'd
-   really pass them, along one straight line.
-8. Any two aisles that run the same way and stand side by side share one of those sentences.
-9. A place's label is inside its own fixture, or outside its own door, and the key says which place it is.
-10. The wall breaks at each door and nowhere else, and the doors come in their real order.
-11. If the description gives me a walkway, nothing stands in it before the thing that it names.
+2. Two raised marks that aren't joined are never closer than the minimum gap. A line of braille counts as
+   one mark, so the gap is kept around it and not between its dots.
+3. No two places or discs share a label, and each label on the map heads exactly one entry in the key. The
+   same cells may still turn up in an entry's words, as in "aisle 7".
+4. A place's label is inside its own fixture, or outside its own door, and the key says which place it is.
+5. If I can walk between two things in the store, the map has a walkway between them for my finger,
+   whatever the order of my list.
+6. The aisles come in the same order on the map as in the store.
+7. Departments that touch never feel the same.
+8. The wall breaks at each door and nowhere else, and the doors come in their real order.
+9. Each "From left to right" or "From front to back" sentence names the aisles in an order that I'd really
+   pass them, along one straight line. Any two aisles that run the same way and stand side by side share
+   one of those sentences.
+10. If the description gives me a walkway, nothing stands in it before the thing that it names.
+11. What I'm told is on a fixture's side is never measured from a face that looks straight at that same
+    fixture.
 12. A run never removes a file that an earlier run didn't save, or whose name no run saves. The one limit
     is a file that arrives during the save itself.
 13. No column that I filled in is dropped from the store's list without my being told, except my notes.
-14. A walkway is drawn as a walkway, whatever the order of my list.
-15. A route never sends me through anything, or through a gap or a door under 60 cm.
-16. Following the steps exactly takes me to every stop, the checkout and the way out, and the trail goes
+14. A route never sends me through anything, or through a gap or a door under 60 cm.
+15. Following the steps exactly takes me to every stop, the checkout and the way out, and the trail goes
     the same way.
-17. With a trail, the sheets still keep every rule that they keep without one.
-18. The number beside a disc is that of the first stop that route.txt makes there. A disc that's only for
-    the checkout has none.
-19. A stop's label is on the open floor, on the same sheet as its disc, and nearer to it than to any other.
-20. Both keys give every stop, with the number and the place that route.txt gives it.
-21. What I'm told is on a fixture's side is never measured from a face that looks straight at that same
-    fixture.
-22. I only ever pay at a checkout counter.
+16. I only ever pay at a checkout counter.
+17. The map and both keys number the stops as route.txt does. The keys give every stop with its place, and
+    a disc has the number of the first stop that's made there. A disc that's only for the checkout has none.
+18. A stop's label is on the open floor, just above its disc and to the right, on the same sheet. Every
+    part of it is nearer to that disc than to any other, even one on the next sheet.
 
 ## Other rules that a user would notice
 - All the floor that's left free of aisles, counters and obstacles is where you'd walk. An aisle is
   the shelving, and not the lane beside it.
-- "Exactly once in the key" counts the key's entries. The label 7 heads one entry, though the same
-  cells may turn up in the words beside a label, as in "aisle 7".
 - Braille has dots 1.4 mm across, and lines 10 mm apart, or more if the gap needs it. It has no
   capitals or contractions. A character that's missing from the table is refused, and not skipped.
 - A letter that could be read as a digit gets the letter sign after a number, even with punctuation
   between them, as in "3.a" or "4-b".
-- A line of braille counts as one mark, so the minimum gap is kept around it and not between its dots.
 - The program's own words are English. The sheets have no print, since print would swell too.
 - A rounded or slanted side is squared off outward, and the description measures to the squared
   shape. The list is refused if that would push a side out by a metre or more, or close a way past
@@ -61,7 +54,8 @@
   as a walkway.
 - Every gap beside or inside a squared-off fixture is drawn as wide as a walkway, since it may be one.
   Where two squared shapes leave under 60 cm, but the listed outlines are nowhere that close, the
-  description calls it "a slanted walkway of at least 0.6 metres".
+  description calls it "a slanted walkway of at least 0.6 metres". If the outlines come within 60 cm
+  anywhere, even inside a U, it's called too narrow.
 - The map isn't to scale: each fixture grows to hold its label and a patch of texture. A store that
   then doesn't fit is cut into rows and columns of sheets, along walkways where it can be. A fixture
   that's cut has its label on each piece.
@@ -111,7 +105,5 @@
   share a mark. Lining up edges can also merge those that are within 20 cm of each other.
 - A stop's label is s and its number. In a store where any place has a label like that, as Stall 4 has
   s4, all the stops' labels begin with st instead.
-- A stop's label is always just above its disc and to the right. Every part of it is nearer to that disc
-  than to any other, even one on the next sheet.
 - "Stops" is the last section of each key. Its entries are in the order of their first stops, and each
   names all the stops at its disc, even one that I come back for later. It names no map sheet.
