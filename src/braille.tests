@@ -78,6 +78,18 @@ test "the table may have other columns" {
   expect Code.read(with_remarks) == english()
 }
 
+test "the table's other columns can't share a heading, unless it's empty" {
+  expect Code.read(english_table.replace("\n", ",,\n")) == english()
+  expect Code.read("character,dots,{each("remark,Remark", " , ")}") fails Problem {
+    message: "two columns have the same name, on line 1",
+  }
+}
+
+test "only ordinary spaces and tabs are ignored around the table's cells" {
+  expect refusal("b,12", " b\t,\t12 ") == "accepted"
+  expect refusal("b,12", "b,12\u{a0}") == "line 3: \"12\u{a0}\" isn't a cell of dots 1 to 6"
+}
+
 test "a blank row of any length is skipped, and its line is counted" (seed: u32) {
   var rng = random.new(seed)
   (with_rows, with_gaps) = with_blank_rows(edit rng, english_table.lines().map(line => "{line}"))

@@ -240,6 +240,38 @@ test "a bad number is named before a stray quote on a later line" {
   expect refusal("aisle,Tea,,one,1,1,1\naisle,12\" pizzas,,5,1,1,1").ends_with("on line 3")
 }
 
+test "a row's leftmost bad number is named, before any other mistake on an earlier line" {
+  list = "kind,name,depth,y,width,x\nshelf,Tea,1,1,1,1\n"
+  expect answer_to("{list}store,Shop,{each("one", "1.005", "1e1")},0,5,-1")
+    == :refused("depth: must be a number with at most 2 decimal places, on line 3")
+  expect answer_to("{list}store,Shop,{each("-1", "10000.01")},0,5,one")
+    == :refused("depth: must be 0 to 10000, on line 3")
+}
+
+test "a missing column's message offers up to three others, and tells apart any that repeat" {
+  (others, hint) = each(
+    ("", ""),
+    (",a,b,c,d", " (no field matches 'a' or 'b' or 'c' or some more)"),
+    (",{"a".repeat(41)}", " (no field matches '{"a".repeat(40)}')"),
+    (",Notes,,", " (no field matches 'notes (column 6)' or '(column 7)' or '(column 8)')"),
+  )
+  blanks = ",".repeat(others.count(","))
+  expect answer_to("kind,name,x,y,width{others}\nstore,Shop,0,0,one{blanks}")
+    == :refused("depth: there's no column with this name{hint}, on line 2")
+}
+
+test "a cell beyond the headings is named before a stray quote in it" {
+  expect refusal(`aisle,Tea,,1,1,1,1,12" pizzas`)
+    == "a row has a different number of cells than the header, on line 3"
+  expect refusal(`aisle,Tea,,1,1,1,12"`).starts_with("an unquoted cell contains a quote, on line 3")
+}
+
+test "a line break at the end of an ignored heading is only counted if no heading repeats" {
+  (other, line) = each(("note", 3), ("notes", 2))
+  expect answer_to("kind,name,x,y,width,depth,\"notes\n\",{other}\nstore,Shop,0,0,0,0,,")
+    == :refused("line {line}: the store needs a width and a depth")
+}
+
 fn with_corners(rows: Str) -> Store {
   read_store("kind,name,x,y,width,depth,corners\nstore,Shop,0,0,20,10,\n{rows}")
 }
