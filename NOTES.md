@@ -1,5 +1,11 @@
 # Notes
 
+## Open questions
+- Should a message always give the file's own line? It's too low if an ignored heading in the store's list
+  begins or ends with a line break, and any two headings are the same. With `"notes⏎",notes` among the
+  headings, a mistake on line 3 is said to be on line 2. That looks like a slip, but mending it would change
+  a message, so for now columns.stet keeps it.
+
 ## Rules that must always hold
 The sheets keep these with or without a trail.
 

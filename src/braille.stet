@@ -1,9 +1,9 @@
 // Turns words into braille cells by the reader's own table, and says where a cell's dots go.
 // Lengths are in tenths of a millimetre, with y running down the page.
-import csv
 import unicode
 import ./geometry { Point, Rect }
-import ./problem { Problem, read_rows }
+import ./problem { Problem }
+import ./spreadsheet { Spreadsheet }
 
 // Dot 1 is the lowest bit, and dot 6 the highest.
 pub type Cell = u8 where it < 64
@@ -103,20 +103,29 @@ pub type Code {
   letter_sign: Cell?,
 }
 
-data Row { character: Text, dots: Text }
+data Entry { line: Size, character: Text, dots: Text }
 
-Row is csv.Csv
+// Any other kind of space may be a character that the table gives some dots.
+const padding = ascii_set(" \t")
+
+fn read_entries(text: Str) -> List<Entry> {
+  Spreadsheet.split(text).read_rows(["character", "dots"], [], record => Entry {
+    line: record.line,
+    character: record.cell("character").trim_chars(padding),
+    dots: record.cell("dots").trim_chars(padding),
+  })
+}
 
 pub fn Code.read(text: Str) -> Code {
   var characters = Map<Text, List<Cell>>()
-  for (line, row) in read_rows<Row>(text) {
-    name = unicode.nfc(row.character)
+  for entry in read_entries(text) {
+    (name, line) = (unicode.nfc(entry.character), entry.line)
     if name.char_count() != 1 and name != "number" and name != "letter" {
       fail Problem.on_line(line, "\"{name}\" isn't one character, or the word number or letter")
     }
 
     if characters.has(name) { fail Problem.on_line(line, "\"{name}\" is listed twice") }
-    characters[name] = row.dots.split('-').map(dots => {
+    characters[name] = entry.dots.split('-').map(dots => {
       read_cell(dots) else fail Problem.on_line(line, "\"{dots}\" isn't a cell of dots 1 to 6")
     })
   }

@@ -1,3 +1,4 @@
+import csv
 import random
 import ./samples { some_spaces, with_blank_rows }
 
@@ -64,7 +65,7 @@ test "a door is in a wall, with nothing across it" {
 data Column { heading: Text, cells: List<Text> }
 
 // A store, an aisle and a counter, which between them fill in every known column.
-fn known_columns() -> List<Column> {
+fn filled_columns() -> List<Column> {
   [
     Column { heading: "kind", cells: ["store", "aisle", "counter"] },
     Column { heading: "name", cells: ["Shop", "Tea", "Deli"] },
@@ -87,7 +88,7 @@ fn list_of(columns: [Column]) -> Text {
 test "whatever a column is headed, the store is read whole or not at all, unless it's a note" (
   typed: Text,
 ) {
-  var columns = known_columns()
+  var columns = filled_columns()
   at = each(0..8)
   right = columns[at].heading
   columns[at].heading =
@@ -95,7 +96,7 @@ test "whatever a column is headed, the store is read whole or not at all, unless
   if unicode.trim(columns[at].heading).lower_ascii().starts_with("note") { return }
 
   store = read_store(list_of(columns)) catch _ { return }
-  expect store == read_store(list_of(known_columns()))
+  expect store == read_store(list_of(filled_columns()))
 }
 
 // A column that isn't a known one, and what a refusal should call it. A note is never refused.
@@ -117,7 +118,7 @@ test "the leftmost column that would be lost is named first, and any others chan
   var rng = random.new(seed)
   for _ in 0..20 {
     var columns =
-      known_columns().filter(column => column.heading != "department" or rng.chance(0.5))
+      filled_columns().filter(column => column.heading != "department" or rng.chance(0.5))
     if rng.chance(0.3) { columns[rng.below(columns.size)].cells[rng.below(3)] = "-1" }
     rng.shuffle(edit columns)
     without_extras = answer_to(list_of(columns))
@@ -184,7 +185,7 @@ test "a lost column is named before a missing one or a short row, but after a st
 
 // The known columns and perhaps another, in any order, and perhaps with a mistake.
 fn some_columns(edit rng: random.Rng) -> List<Column> {
-  var columns = known_columns()
+  var columns = filled_columns()
   if rng.chance(0.5) {
     title = ["notes", "supplier", "", "x"][rng.below(4)]
     columns.push(Column { heading: title, cells: ["", ["", "Acme"][rng.below(2)], ""] })
@@ -248,11 +249,17 @@ test "a row's leftmost bad number is named, before any other mistake on an earli
     == :refused("depth: must be 0 to 10000, on line 3")
 }
 
+test "a length may have a sign, spare zeros or a negative exponent" {
+  store = read_store("{heading}aisle,Tea,,{each("+.5", "00.500", "5E-1", "50e-2")},1,1,1")
+  expect store.places[0].region.bounds().x.low == 500
+}
+
 test "a missing column's message offers up to three others, and tells apart any that repeat" {
   (others, hint) = each(
     ("", ""),
     (",a,b,c,d", " (no field matches 'a' or 'b' or 'c' or some more)"),
-    (",{"a".repeat(41)}", " (no field matches '{"a".repeat(40)}')"),
+    (",{"é".repeat(41)}", " (no field matches '{"é".repeat(40)}')"),
+    (",a\u{1}b", ` (no field matches 'a\u{1}b')`),
     (",Notes,,", " (no field matches 'notes (column 6)' or '(column 7)' or '(column 8)')"),
   )
   blanks = ",".repeat(others.count(","))
@@ -260,10 +267,13 @@ test "a missing column's message offers up to three others, and tells apart any 
     == :refused("depth: there's no column with this name{hint}, on line 2")
 }
 
-test "a cell beyond the headings is named before a stray quote in it" {
+test "a stray quote is named, unless it's in a cell beyond the headings" {
+  expect answer_to(`kind,na"me`) is :refused(message)
+    and message.starts_with("an unquoted cell contains a quote, on line 1")
   expect refusal(`aisle,Tea,,1,1,1,1,12" pizzas`)
     == "a row has a different number of cells than the header, on line 3"
   expect refusal(`aisle,Tea,,1,1,1,12"`).starts_with("an unquoted cell contains a quote, on line 3")
+  expect refusal(",,,,,,,,,\naisle,\"Tea") == "a quote isn't closed, on line 4"
 }
 
 test "a line break at the end of an ignored heading is only counted if no heading repeats" {
