@@ -6,7 +6,7 @@ import ./map { Drawing }
 import ./neighbours { find_pinch, nearest }
 import ./rows { rows_along }
 import ./sheet { Paper }
-import ./store { Kind, Place, Side, Store, narrowest_walkway }
+import ./store { Kind, Place, Side, Store, narrowest_walkway, opposite }
 import ./words { capitalized, listed, metres }
 
 const how_to_read = "Left and right are always as you face the back of the store."
@@ -93,9 +93,7 @@ fn door(store: Store, at: Size) -> Text {
   wall = store.wall_of(store.places[at])
   opening = store.places[at].region.bounds().along(wall.axis.other())
   from = if wall.axis is :y { "left" } else { "front" }
-  inward = Side.all.first_where(side => side.axis == wall.axis and side != wall)
-    else panic("every wall faces another")
-  ahead = nearest(store, at, inward)
+  ahead = nearest(store, at, opposite(wall))
   "It's in the {wall.name} wall, {metres(opening.low)} from the {from} wall, and is {metres(opening.length())} wide."
     + " Going straight in, you reach {listed(ahead.names)} after {metres(ahead.distance)}."
 }

@@ -7,14 +7,23 @@ import ./store { Place, Side, Store, narrowest_walkway }
 // There are several names if they're equally near.
 pub data Nearest { distance: Int, names: List<Text> }
 
+// Which of the other places count. The walls always do.
+pub type Among = all_places | too_close_to_pass
+
+// A door is named along with its wall, which squaring off brings no closer.
+fn Among.includes(self, other: Place, from: Place) -> Bool {
+  self is :all_places or other.kind.is_door or from.is_too_close_to_pass(other)
+}
+
 // What you'd meet first if you went straight out from this side of a place.
-pub fn nearest(store: Store, at: Size, side: Side) -> Nearest {
+pub fn nearest(store: Store, at: Size, side: Side, among: Among = :all_places) -> Nearest {
   // Nothing stands in the stretch that's said to be free, and all that's at its end is named.
   claim every other in 0..store.places.size {
     region = store.places[at].region
     every ours in region.parts {
       every theirs in store.places[other].region.parts {
         if other != at
+            and among.includes(store.places[other], store.places[at])
             and looks_out_at(theirs, ours, region, side)
             and floor_between(ours, theirs, side) is some(distance) {
           result.distance <= distance
@@ -36,6 +45,7 @@ pub fn nearest(store: Store, at: Size, side: Side) -> Nearest {
     name == wall_name(side) and is_wall_at(result.distance, region, store.floor, side)
       or any other in 0..store.places.size {
         other != at
+          and among.includes(store.places[other], store.places[at])
           and store.places[other].name == name
           and is_region_at(result.distance, region, store.places[other].region, side)
       }
@@ -47,7 +57,7 @@ pub fn nearest(store: Store, at: Size, side: Side) -> Nearest {
   outer = outer_faces(ours, side)
   var found = Nearest { distance: to_wall, names: [wall_name(side)] }
   for other_at, other in store.places {
-    if other_at == at { continue }
+    if other_at == at or not among.includes(other, store.places[at]) { continue }
     distance = least_distance(ours, outer, other.region, side) else continue
     if distance < found.distance { found = Nearest { distance, names: [] } }
     if distance == found.distance { found.names.push(other.name) }
@@ -59,17 +69,8 @@ pub fn nearest(store: Store, at: Size, side: Side) -> Nearest {
 // The nearest thing on this side that's really too close to walk past. Others may only seem so,
 // since squaring off can narrow a slanted walkway to a crack.
 pub fn find_pinch(store: Store, at: Size, side: Side) -> Nearest? {
-  place = store.places[at]
-  before = store.places[..at].filter(other => may_pinch(place, other))
-  after = store.places[at + 1..].filter(other => may_pinch(place, other))
-  hemmed_in = Store { ..store, places: before + [place] + after }
-  pinch = nearest(hemmed_in, before.size, side)
+  pinch = nearest(store, at, side, :too_close_to_pass)
   if pinch.distance < narrowest_walkway { pinch } else { none }
-}
-
-// A door is named along with its wall, which squaring off brings no closer.
-fn may_pinch(place: Place, other: Place) -> Bool {
-  other.kind.is_door or place.is_too_close_to_pass(other)
 }
 
 fn wall_name(side: Side) -> Text { "the {side.name} wall" }
