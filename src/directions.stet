@@ -21,23 +21,23 @@ pub fn summary(route: Route, store: Store) -> Text {
 }
 
 pub fn write(route: Route, store: Store, labels: [Label]) -> Text {
-  var facing = opposite(route.entrance.facing), number = 0
+  var facing = opposite(route.entrance.facing), steps = 0
   var text = "Route.\n{store.name}.\n{how_to_read}\n{summary(route, store)}\n\n"
   text.add(
     "Start at {named(route.entrance, store, labels)}, {metres(elbow_room)} inside its middle."
   )
   text.add(" With your back to it, you face the {facing.name} wall.\n")
 
-  for at, leg in route.legs {
+  for leg in route.legs {
     text.add("\n")
     for stretch in leg.stretches {
-      number += 1
-      text.add("{number}. {step(stretch, facing, store)}\n")
+      steps += 1
+      text.add("{steps}. {step(stretch, facing, store)}\n")
       facing = stretch.heading
     }
 
     heading: Text = match leg.purpose {
-      :stop => "Stop {at + 1}"
+      :stop(number) => "Stop {number}"
       :pay => "Pay here"
       :leave => "Leave here"
     }

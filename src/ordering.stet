@@ -1,37 +1,38 @@
-// Chooses the order of a trip's stops. A stage of a trip is the points that you could stand at for
-// it. The first stage is the way in, the stops come next, and the rest stay last.
+// Chooses the order of a trip's stops.
 import ./geometry { Point }
 import ./paths { Paths, Start }
+import ./trips { Stage, Trip }
 
 // Beyond this many stops, the best order would take too long to find.
 const most_for_best_order = 12
 
-// Each order has the positions of all the stages.
-pub fn orders_to_try(paths: Paths, stages: [List<Point>], stop_count: Size) -> List<List<Int>> {
-  as_listed = List.filled_by(stop_count, stop => stop)
-  (stops, rest) = (stages[1..stop_count + 1], stages[stop_count + 1..])
-  orders: List<List<Int>> = if stop_count <= 1 {
-    [as_listed]
-  } else if stop_count <= most_for_best_order {
-    [best_order(paths, stages[0], stops, rest)]
+// The trip, with its stops in each order that's worth planning.
+pub fn orders_to_try(paths: Paths, trip: Trip) -> List<Trip> {
+  if trip.stops.size <= 1 {
+    [trip]
+  } else if trip.stops.size <= most_for_best_order {
+    [reordered(trip, best_order(paths, trip))]
   } else {
-    [as_listed, nearest_first(paths, stages[0], stops)]
+    [trip, reordered(trip, nearest_first(paths, trip))]
   }
+}
 
-  orders.map(order => List.filled_by(stages.size, at => {
-    if 1 <= at <= stop_count { order[at - 1] + 1 } else { at }
-  }))
+// An order has the position of each of the trip's stops.
+fn reordered(trip: Trip, order: [Int]) -> Trip {
+  Trip { ..trip, stops: order.map(at => copy trip.stops[at]) }
 }
 
 // One of the points that will do for a stop.
 data Choice { stop: Int, point: Point }
 
-fn choices_for(stops: [List<Point>]) -> List<Choice> {
-  List.filled_by(stops.size, stop => stops[stop].map(point => Choice { stop, point })).flatten()
+fn choices_for(stops: [Stage]) -> List<Choice> {
+  List
+    .filled_by(stops.size, stop => stops[stop].points().map(point => Choice { stop, point }))
+    .flatten()
 }
 
-fn nearest_first(paths: Paths, entrances: [Point], stops: [List<Point>]) -> List<Int> {
-  var left = choices_for(stops), starts = entrances.map(point => Start { point })
+fn nearest_first(paths: Paths, trip: Trip) -> List<Int> {
+  var left = choices_for(trip.stops), starts = trip.way_in.points().map(point => Start { point })
   var order = List<Int>()
   while paths.find_nearest(starts, left.map(choice => choice.point)) is some(at) {
     nearest = left[at]
@@ -44,19 +45,14 @@ fn nearest_first(paths: Paths, entrances: [Point], stops: [List<Point>]) -> List
 }
 
 // This is the Held-Karp algorithm. A set of stops is a number, with one bit for each.
-fn best_order(
-  paths: Paths,
-  entrances: [Point],
-  stops: [List<Point>],
-  rest: [List<Point>],
-) -> List<Int> {
-  choices = choices_for(stops)
+fn best_order(paths: Paths, trip: Trip) -> List<Int> {
+  choices = choices_for(trip.stops)
   points = choices.map(choice => choice.point)
-  from_entrance = paths.costs_to(entrances.map(point => Start { point }), points)
+  from_entrance = paths.costs_to(trip.way_in.points().map(point => Start { point }), points)
   between = points.map(point => paths.costs_to([Start { point }], points))
 
   // For each set, the cheapest way to visit it all that ends at each of its stops' choices.
-  var endings = List.filled(1 << stops.size, List<Ending>())
+  var endings = List.filled(1 << trip.stops.size, List<Ending>())
   for visited in 1..endings.size {
     for at, choice in choices {
       before = visited & ~(1 << choice.stop)
@@ -66,7 +62,8 @@ fn best_order(
     }
   }
 
-  var order = List<Int>(), left = endings.size - 1, onward = costs_to_finish(paths, points, rest)
+  var order = List<Int>(), left = endings.size - 1
+  var onward = costs_to_finish(paths, points, trip.after_stops())
   while cheapest(endings[left], onward) is some(last) {
     stop = choices[last.choice].stop
     order.push(stop)
@@ -87,8 +84,8 @@ fn cheapest(endings: [Ending], onward: [Int]) -> Ending? {
 
 // From each point through the remaining stages. A path costs the same either way, so this walks
 // back from the last.
-fn costs_to_finish(paths: Paths, points: [Point], rest: [List<Point>]) -> List<Int> {
-  next = rest.first() else return points.map(_ => 0)
+fn costs_to_finish(paths: Paths, points: [Point], rest: [Stage]) -> List<Int> {
+  next = rest.first()?.points() else return points.map(_ => 0)
   costs = costs_to_finish(paths, next, rest[1..])
   paths.costs_to(
     List.filled_by(next.size, at => Start { point: next[at], cost: costs[at] }),

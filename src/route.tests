@@ -28,7 +28,7 @@ test "you pay at the best checkout, or at one that's on the list" {
   expect outcome(rows, "Tea") == "In, Tea, Checkout 1, In: 16800"
   expect outcome(rows, "Checkout 2\nTea") == "In, Tea, Checkout 2, In: 30800"
   expect outcome(rows, "Checkout 2\nCheckout 1") == "In, Checkout 1, In: 3400"
-  expect planned(rows, "Tea").legs.map(leg => leg.purpose) == [:stop, :pay, :leave]
+  expect planned(rows, "Tea").legs.map(leg => leg.purpose) == [:stop(1), :pay, :leave]
 }
 
 test "a door can be a stop, even the one that you came in by" {
@@ -90,7 +90,9 @@ test "that holds when places of any kind have a checkout's name" (seed: u32) {
   var store = cramped(seed), rng = random.new(seed)
   for edit place in store.places {
     if rng.chance(0.6) { place.name = "Checkout {rng.below(2)}" }
-    if not place.kind.is_door { place.kind = [Kind.counter, :aisle, :obstacle][rng.below(3)] }
+    if not place.kind.is_door {
+      place.kind = [store.Kind.counter, :aisle, :obstacle][rng.below(3)]
+    }
   }
 
   expect_as_paced(store, some_names(store, seed, each(1, 3)))

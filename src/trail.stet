@@ -15,12 +15,12 @@ pub data Trail {
 
 pub fn Trail.of(route: Route) -> Trail {
   var trail = Trail { corners: [route.entrance.point] }
-  for at, leg in route.legs {
+  for leg in route.legs {
     for stretch in leg.stretches { trail.corners.push(stretch.to()) }
     corner = trail.corners.size - 1
     if leg.purpose is not :leave { trail.marked.push(corner) }
-    if leg.purpose is :stop {
-      trail.stops.push(Stop { number: at + 1, place: leg.to.place, corner })
+    if leg.purpose is :stop(number) {
+      trail.stops.push(Stop { number, place: leg.to.place, corner })
     }
   }
 
