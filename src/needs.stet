@@ -33,39 +33,46 @@ pub fn Strip.new(
   trail: Trail = Trail {},
   signs: [Signpost] = [],
 ) -> Strip {
-  lines = lines_of(store)
-  var needs = gap_needs(lines, gap, axis)
-  for at, place in store.places {
-    for part in place.region.parts {
-      if part.along(axis).length() == 0 { continue }
-      size = contents_size(place, part, labels[at], gap, axis) + 2 * clearance(gap)
-      needs.push(Need { span: part.along(axis), size })
-    }
-  }
-
-  pieces = pieces_of(trail)
-  shapes = store.places.flat_map(place => place.region.parts) + [store.floor]
-  edges = edges_along(shapes + pieces.map(piece => piece.path), axis)
-  others = pieces + lines.map(line => Piece { path: line.path, ink: :wall })
-  for piece in pieces {
-    needs.append(piece.own_needs(edges, axis))
-    needs.append(piece.gap_needs(others, gap, axis))
-  }
-
-  for sign in signs { needs.append(sign_needs(sign, others, gap, axis)) }
-
-  [before, after] = Side.all
-      .filter(side => side.axis == axis)
-      .map(side => margin(store, labels, gap, side))
-    else panic("an axis has two sides")
+  (store_lines, trail_lines) = (lines_of_store(store), lines_of_trail(trail))
+  all_lines = trail_lines + store_lines
+  edges = edges_of(store, trail_lines, axis)
   Strip {
     extent: store.floor.along(axis),
     edges,
-    needs,
+    // Their order matters, since a ruler meets needs of one length as they come.
+    needs: gap_needs(store_lines, gap, axis)
+      + contents_needs(store, labels, gap, axis)
+      + trail_needs(trail_lines, all_lines, edges, gap, axis)
+      + signs.flat_map(sign => sign_needs(sign, all_lines, gap, axis)),
     places: store.places.map(place => place.region.bounds().along(axis)),
-    before,
-    after,
+    before: margin(store, labels, gap, Side.toward(axis, is_high: false)),
+    after: margin(store, labels, gap, Side.toward(axis, is_high: true)),
   }
+}
+
+// A raised line, and the thickest ink that it may be in. One with no length is a dot or a disc.
+data Line { path: Rect, ink: Ink, is_squared_off: Bool = false }
+
+// The walls and the fixtures' sides. A doorway counts too, though it isn't drawn, so that nothing
+// crowds its arrow.
+fn lines_of_store(store: Store) -> List<Line> {
+  walls = store.solid_walls().map(path => Line { path, ink: :wall })
+  walls + store.places.flat_map(place => {
+    paths = if place.kind.is_door { place.region.parts } else { place.region.outline() }
+    paths.map(path => Line { path, ink: :wall, is_squared_off: place.is_squared_off })
+  })
+}
+
+// There may be a bead anywhere along it. Each corner is a dot too, so that no stretch vanishes.
+fn lines_of_trail(trail: Trail) -> List<Line> {
+  beaded = trail.lines() + Set.of(trail.corners).map(corner => corner.bounds())
+  beaded.map(path => Line { path, ink: :bead })
+    + trail.marks().map(mark => Line { path: mark.bounds(), ink: :stop })
+}
+
+fn edges_of(store: Store, trail_lines: [Line], axis: Axis) -> List<Int> {
+  shapes = store.places.flat_map(place => place.region.parts) + [store.floor]
+  edges_along(shapes + trail_lines.map(line => line.path), axis)
 }
 
 // From the middle of an outline or a wall to the nearest mark. A wall is the thicker.
@@ -78,6 +85,20 @@ pub fn label_size(label: Label, axis: Axis) -> Int {
 // From the wall's line to a door's label, which is outside the store.
 pub fn door_label_offset(door: Place, gap: MinimumGap) -> Int {
   if door.kind is :door { clearance(gap) } else { arrow_depth + Ink.arrow.radius() + gap }
+}
+
+// Each place needs room for what's drawn in it.
+fn contents_needs(store: Store, labels: [Label], gap: MinimumGap, axis: Axis) -> List<Need> {
+  var needs = List<Need>()
+  for at, place in store.places {
+    for part in place.region.parts {
+      if part.along(axis).length() == 0 { continue }
+      size = contents_size(place, part, labels[at], gap, axis) + 2 * clearance(gap)
+      needs.push(Need { span: part.along(axis), size })
+    }
+  }
+
+  needs
 }
 
 // Every part has room for the label and a patch of texture, end to end, since any part may be the
@@ -99,35 +120,39 @@ fn margin(store: Store, labels: [Label], gap: MinimumGap, side: Side) -> Int {
   widest
 }
 
-// A line or a dot, and the thickest ink that it may be raised in.
-data Piece { path: Rect, ink: Ink }
-
-// There may be a bead anywhere on a line. Each corner is a piece too, so that no stretch vanishes.
-fn pieces_of(trail: Trail) -> List<Piece> {
-  beaded = trail.lines() + Set.of(trail.corners).map(corner => corner.bounds())
-  beaded.map(path => Piece { path, ink: :bead })
-    + trail.marks().map(mark => Piece { path: mark.bounds(), ink: :stop })
+// Each line of the trail has room for its thickness, and keeps the gap from whatever it doesn't
+// touch.
+fn trail_needs(
+  trail_lines: [Line],
+  others: [Line],
+  edges: [Int],
+  gap: MinimumGap,
+  axis: Axis,
+) -> List<Need> {
+  trail_lines.flat_map(line => {
+    thickness_needs(line, edges, axis) + needs_around(
+      line.path,
+      others,
+      axis,
+      (other, _) => line.ink.radius() + gap + other.ink.radius(),
+    )
+  })
 }
 
-// Its thickness fits between it and the next edge each way, so a cut never splits it lengthwise.
-fn Piece.own_needs(self, edges: [Int], axis: Axis) -> List<Need> {
-  middle = @path.along(axis)
+// A line fits between its middle and the next edge each way, so a cut never splits it lengthwise.
+fn thickness_needs(line: Line, edges: [Int], axis: Axis) -> List<Need> {
+  middle = line.path.along(axis)
   if middle.length() > 0 { return [] }
   at = edges.partition_point(edge => edge < middle.low)
   [edges[at - 1], edges[at + 1]].map(edge => Need {
     span: Span.between(middle.low, edge),
-    size: @ink.radius(),
+    size: line.ink.radius(),
   })
-}
-
-// It keeps the gap from whatever it doesn't touch.
-fn Piece.gap_needs(self, others: [Piece], gap: MinimumGap, axis: Axis) -> List<Need> {
-  needs_around(@path, others, axis, (other, _) => @ink.radius() + gap + other.ink.radius())
 }
 
 // A stop's label keeps the gap from whatever is behind its disc and to the right, and other discs
 // stay out of its territory. The way that it's set off from the disc clears everything else.
-fn sign_needs(sign: Signpost, others: [Piece], gap: MinimumGap, axis: Axis) -> List<Need> {
+fn sign_needs(sign: Signpost, others: [Line], gap: MinimumGap, axis: Axis) -> List<Need> {
   (disc, box) = (sign.disc, sign.label_box(gap))
   in_the_way = others.filter(other => other.path.x.high > disc.x and other.path.y.high > disc.y)
   for_room = needs_around(disc.bounds(), in_the_way, axis, (other, _) => {
@@ -142,13 +167,13 @@ fn sign_needs(sign: Signpost, others: [Piece], gap: MinimumGap, axis: Axis) -> L
   (for_room + for_nearness).map(need => Need { ..need, anchor: disc.along(axis) })
 }
 
-// A need for each gap on this axis between the path and another piece. `size_for` is given that
-// piece, and whether it comes after the path.
+// A need for each gap on this axis between the path and another line. `size_for` is given that
+// line, and whether it comes after the path.
 fn needs_around(
   path: Rect,
-  others: [Piece],
+  others: [Line],
   axis: Axis,
-  size_for: fn(Piece, Bool) -> Int,
+  size_for: fn(Line, Bool) -> Int,
 ) -> List<Need> {
   // Of the needs on one side with one size, the shortest implies the rest.
   var nearest = Map<(Bool, Int), Span>()
@@ -163,20 +188,8 @@ fn needs_around(
   nearest.map(((_, size), span) => Need { span, size })
 }
 
-// A side of a fixture, a stretch of wall or a doorway.
-data Line { path: Rect, is_squared_off: Bool }
-
-// A doorway counts as a line, though it isn't drawn, so that nothing crowds its arrow.
-fn lines_of(store: Store) -> List<Line> {
-  walls = store.solid_walls().map(path => Line { path, is_squared_off: false })
-  walls + store.places.flat_map(place => {
-    paths = if place.kind.is_door { place.region.parts } else { place.region.outline() }
-    paths.map(path => Line { path, is_squared_off: place.is_squared_off })
-  })
-}
-
-// Lines that don't touch are kept apart on one axis. A walkway gets twice the minimum gap, so that
-// a finger can follow it.
+// The store's lines that don't touch are kept apart on one axis. A walkway gets twice the minimum
+// gap, so that a finger can follow it.
 fn gap_needs(lines: [Line], gap: MinimumGap, axis: Axis) -> List<Need> {
   // Whichever of its two sides comes first, a walkway has a need within it for twice the gap, and
   // for the 1.6 mm that the thickest lines take.
