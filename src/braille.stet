@@ -9,7 +9,6 @@ import ./spreadsheet { Spreadsheet }
 pub type Cell = u8 where it < 64
 
 pub const blank: Cell = 0
-pub const full: Cell = 63
 
 // The Marburg Medium sizes. Nothing in the program takes a scale for them.
 pub const dot_radius = 7

@@ -74,11 +74,7 @@ fn Line.passes_through(self, rect: Rect) -> Bool {
 // How far along the line it crosses the side.
 fn Line.crossing(self, side: Segment) -> Int? {
   if not @passes_through(side.bounds()) { return none }
-  ((start, from), (end, to)) = (@coordinates(side.from), @coordinates(side.to))
+  (start, end) = (side.from.along(@axis), side.to.along(@axis))
+  (from, to) = (side.from.along(@axis.other()), side.to.along(@axis.other()))
   start + (end - start) * (@at - from) / (to - from)
-}
-
-// Along the line, and across it.
-fn Line.coordinates(self, point: Point) -> (Int, Int) {
-  if @axis is :x { (point.x, point.y) } else { (point.y, point.x) }
 }

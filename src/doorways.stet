@@ -64,7 +64,7 @@ fn Wall.corners_at(self, span: Span) -> (Bool, Bool) {
 
 // It's negative for a point on the store's side of the wall.
 fn Wall.distance_out(self, point: Point) -> Int {
-  beyond = (if @side.axis is :x { point.x } else { point.y }) - @line.along(@side.axis).low
+  beyond = point.along(@side.axis) - @line.along(@side.axis).low
   if @side.is_high { beyond } else { -beyond }
 }
 

@@ -1,5 +1,6 @@
-// A slow model of the best walk, from the ticket's words. It paces out every 10 cm of the floor and
-// tries every order, so it suits small stores whose corners are square and on a grid of 20 cm.
+// A slow model of the best walk, by the rules under "Planning a trip" in README.md. It paces out
+// every 10 cm of the floor and tries every order, so it suits small stores whose corners are square
+// and on a grid of 20 cm.
 import ./geometry { Point, Rect, Segment }
 import ./store { Kind, Place, Store }
 

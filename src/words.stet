@@ -1,4 +1,4 @@
-// Small pieces of English that the key and the description share.
+// Small pieces of English for anything that the program writes: lists, lengths and capitals.
 
 type Thousandths = Decimal(3)
 
