@@ -3,8 +3,9 @@ import ./feel
 import ./geometry { Point, Segment }
 import ./key_reader
 import ./mosaic { Mosaic }
-import ./samples { cramped, english, huddled, jumbled, lined_up, shop, some_route, strewn }
-import ./shopping { ShoppingList }
+import ./samples {
+  cramped, english, huddled, jumbled, lined_up, route_for, shop, some_route, strewn,
+}
 import ./store { Place }
 import ./textures { Texture }
 import ./words { listed }
@@ -195,7 +196,7 @@ test "stops that are only brought together by lining up share a label" {
     obstacle,Pillar,,10,4,1,3,
     obstacle,Pillar,,14,4.1,1,3,
     """)
-  route = Route.plan(store, ShoppingList.read("Cans\nJars", store))
+  route = route_for(store, "Cans\nJars")
   expect route.legs[0].to.point != route.legs[1].to.point
   made = Atlas.new(store, english(), :a4, 30, route)
   expect made.drawing.signs.map(sign => sign.stops.size) == [2]
@@ -204,7 +205,7 @@ test "stops that are only brought together by lining up share a label" {
 
 test "a stop is numbered even if you never take a step" {
   store = shop("entrance,In,,{each("19.4,10,0.6,0", "0,0,0,0.6")},")
-  made = Atlas.new(store, english(), :a4, 30, Route.plan(store, ShoppingList.read("In", store)))
+  made = Atlas.new(store, english(), :a4, 30, route_for(store, "In"))
   expect made.key_text.ends_with("\nStops.\nS 1: Stop 1, In.\n")
   expect_numbered_as_in_directions(made)
 }

@@ -1,10 +1,8 @@
-import ./samples { cramped, english, shop, some_names, strewn }
-import ./shopping { ShoppingList }
+import ./samples { cramped, english, route_for, shop, some_names, strewn }
 import ./store { Place }
 
 fn directions_for(store: Store, list: Str) -> Text {
-  route = Route.plan(store, ShoppingList.read(list, store))
-  write(route, store, labels.assign(store.places, english()))
+  write(route_for(store, list), store, labels.assign(store.places, english()))
 }
 
 test "a trip in full" {

@@ -4,6 +4,7 @@ import ./key_sheets
 import ./legend { Legend }
 import ./samples { cramped, english, jumbled, shop, some_route, strewn }
 import ./sheet { MinimumGap, Paper }
+import ./spoiling { inspect, line_of }
 import ./tiles { TiledFloor }
 import ./trail { Trail }
 
@@ -11,22 +12,16 @@ const two_aisles = "aisle,Aisle 1,Tea,3,2,1,5,\naisle,Aisle 2,Jam,6,2,1,5,"
 
 fn atlas_of(rows: Str) -> Atlas { Atlas.new(shop(rows), english(), :a4, 30) }
 
-fn fault_in(made: Atlas, rows: Str = two_aisles, gap: Int = 30) -> Fault? {
-  find_fault(shop(rows), made.legend.labels, made.drawing, made.key_sheets, english(), gap)
-}
-
 test "any store passes, on any paper" (seed: u32, paper: Paper, gap: MinimumGap) {
   store = strewn(seed, 40)
   made = Atlas.new(store, english(), paper, gap)
-  expect find_fault(store, made.legend.labels, made.drawing, made.key_sheets, english(), gap)
-    is none
+  expect inspect(made, store, gap: gap) is none
 }
 
 test "a store of slanted shapes passes" (seed: u32, paper: Paper, gap: MinimumGap) {
   store = jumbled(seed, 60)
   made = Atlas.new(store, english(), paper, gap)
-  expect find_fault(store, made.legend.labels, made.drawing, made.key_sheets, english(), gap)
-    is none
+  expect inspect(made, store, gap: gap) is none
 }
 
 test "a map with a trail passes, on any paper" (seed: u32, paper: Paper, gap: MinimumGap) {
@@ -40,30 +35,31 @@ test "a map with a trail passes, on any paper" (seed: u32, paper: Paper, gap: Mi
 
   route = some_route(store, seed, 8) else return
   made = Atlas.new(store, english(), paper, gap, route)
-  (labels, trail) = (made.legend.labels, Trail.of(route))
-  expect find_fault(store, labels, made.drawing, made.key_sheets, english(), gap, trail) is none
+  expect inspect(made, store, Trail.of(route), gap) is none
 }
 
 test "a closed walkway is caught" {
-  expect fault_in(atlas_of(two_aisles)) is none
-  expect fault_in(atlas_of(two_aisles.replace("6,2", "4,2"))) == :closed_way("Aisle 1", "Aisle 2")
-  expect fault_in(atlas_of(two_aisles.replace("3,2", "0,2")))
+  expect inspect(atlas_of(two_aisles), shop(two_aisles)) is none
+  expect inspect(atlas_of(two_aisles.replace("6,2", "4,2")), shop(two_aisles))
+    == :closed_way("Aisle 1", "Aisle 2")
+  expect inspect(atlas_of(two_aisles.replace("3,2", "0,2")), shop(two_aisles))
     == :closed_way("the left wall", "Aisle 1")
 }
 
 test "aisles that have changed places are caught" {
-  expect fault_in(atlas_of(two_aisles.replace("3,2", "9,2"))) == :out_of_order("Aisle 1", "Aisle 2")
+  expect inspect(atlas_of(two_aisles.replace("3,2", "9,2")), shop(two_aisles))
+    == :out_of_order("Aisle 1", "Aisle 2")
   rows = "aisle,A,,2,2,9,1,\naisle,B,,2,5,9,1,"
-  expect fault_in(atlas_of(rows.replace("2,2", "2,8")), rows) == :out_of_order("A", "B")
+  expect inspect(atlas_of(rows.replace("2,2", "2,8")), shop(rows)) == :out_of_order("A", "B")
 }
 
 test "a gap that's too small, a mark off the page and a missing outline are caught" {
   var made = atlas_of(two_aisles)
-  expect fault_in(made, gap: 31) is some(:crowded(_, _))
+  expect inspect(made, shop(two_aisles), gap: 31) is some(:crowded(_, _))
   made.drawing.sheets[0].strokes.retain(stroke => stroke.ink != :outline(1))
-  expect fault_in(made) == :not_drawn("Aisle 2")
+  expect inspect(made, shop(two_aisles)) == :not_drawn("Aisle 2")
   made.key_sheets[0].writing[0].corner.x -= 1
-  expect fault_in(made) == :off_the_page("Key, Shop")
+  expect inspect(made, shop(two_aisles)) == :off_the_page("Key, Shop")
 }
 
 test "a label that's missing or repeated is caught" {
@@ -74,7 +70,7 @@ test "a label that's missing or repeated is caught" {
     else => made.key_sheets.push(made.key_sheets[0])
   }
 
-  expect fault_in(made) == :wrong_labels
+  expect inspect(made, shop(two_aisles)) == :wrong_labels
 }
 
 // A counter that's cut across two sheets, with a row of aisles in front of it.
@@ -88,18 +84,14 @@ test "an outline with a side missing is caught" {
   edit strokes = made.drawing.sheets[0].strokes
   first = strokes.find_where(stroke => stroke.ink == :outline(0)) else panic("it's drawn")
   _ = strokes.remove(first + each(0..4))
-  expect fault_in(made) == :not_drawn("Aisle 1")
+  expect inspect(made, shop(two_aisles)) == :not_drawn("Aisle 1")
 }
 
 test "lines that don't run on from one sheet to the next are caught" {
   var made = atlas_of(two_sheets())
-  expect made.drawing.sheets.size == 2 and fault_in(made, two_sheets()) is none
+  expect made.drawing.sheets.size == 2 and inspect(made, shop(two_sheets())) is none
   made.drawing.floors[1].y.high += 1
-  expect fault_in(made, two_sheets()) == :not_drawn("Fish")
-}
-
-fn line_of(sheet: Sheet, text: Str) -> Size {
-  sheet.writing.find_where(line => line.text == text) else panic("{text} is on the sheet")
+  expect inspect(made, shop(two_sheets())) == :not_drawn("Fish")
 }
 
 fn reword(edit sheet: Sheet, text: Str, new_text: Str) {
@@ -114,7 +106,7 @@ test "labels that have changed places on the map are caught" {
     reword(edit made.drawing.sheets[0], text, new_text)
   }
 
-  expect fault_in(made) == :label_astray("Aisle 1")
+  expect inspect(made, shop(two_aisles)) == :label_astray("Aisle 1")
 }
 
 test "a label in the crook of its own L is caught" {
@@ -122,32 +114,32 @@ test "a label in the crook of its own L is caught" {
   var made = atlas_of(ell)
   floor = made.drawing.floors[0]
   made.drawing.sheets[0].writing[1].corner = Point { x: floor.x.middle(), y: floor.y.middle() }
-  expect fault_in(made, ell) == :label_astray("Deli")
+  expect inspect(made, shop(ell)) == :label_astray("Deli")
 }
 
 test "a piece of a fixture with no label is caught" {
   var made = atlas_of(two_sheets())
   made.drawing.sheets[each(0, 1)].writing.retain(line => line.text != "fi")
-  expect fault_in(made, two_sheets()) == :label_astray("Fish")
+  expect inspect(made, shop(two_sheets())) == :label_astray("Fish")
 }
 
 test "an entry in the key that names another place is caught" {
   var made = atlas_of(two_aisles)
   reword(edit made.key_sheets[0], "Aisle 1, Tea", each("Aisle 2, Jam", "Aisle 12, Tea", "Tea"))
-  expect fault_in(made) == :wrong_entry("Aisle 1")
+  expect inspect(made, shop(two_aisles)) == :wrong_entry("Aisle 1")
 }
 
 test "braille that doesn't spell its words is caught" {
   var made = atlas_of(two_aisles)
   edit sheet = made.key_sheets[0]
   sheet.writing[line_of(sheet, "Aisle 1, Tea")].cells = english().spell("Aisle 2, Tea")
-  expect fault_in(made) == :misspelled("Aisle 1, Tea")
+  expect inspect(made, shop(two_aisles)) == :misspelled("Aisle 1, Tea")
 }
 
 test "a name that runs over several lines and sheets passes" {
   rows = "aisle,{"Tea and jam ".repeat(90)}{"7".repeat(70)},Tea,3,2,1,5,\naisle,Jam,Tea,6,2,1,5,"
   made = atlas_of(rows)
-  expect made.key_sheets.size > 2 and fault_in(made, rows) is none
+  expect made.key_sheets.size > 2 and inspect(made, shop(rows)) is none
 }
 
 // As if the textures had been assigned this way.
@@ -160,33 +152,34 @@ fn textured(rows: Str, on_map: [Texture], in_key: [Texture]) -> Atlas {
 
 test "departments that touch and feel the same are caught, even at a corner" {
   same = List.filled(2, each(Texture.all))
-  expect fault_in(textured(two_aisles, same, same)) is none
+  expect inspect(textured(two_aisles, same, same), shop(two_aisles)) is none
   rows = two_aisles.replace("6,2,1,5", each("4,2,1,5", "4,7,1,2"))
-  expect fault_in(textured(rows, same, same), rows) == :feel_the_same("Aisle 1", "Aisle 2")
+  expect inspect(textured(rows, same, same), shop(rows)) == :feel_the_same("Aisle 1", "Aisle 2")
 }
 
 test "a texture that the key gives to another department is caught" {
   made = textured(two_aisles, [:grid, :crosses], [:crosses, :grid])
-  expect fault_in(made) == :wrong_texture("Aisle 1")
+  expect inspect(made, shop(two_aisles)) == :wrong_texture("Aisle 1")
 }
 
 test "a department that's bare or has two textures is caught, and so is a texture that's unwanted" {
-  expect fault_in(atlas_of(two_aisles.replace("Jam", ""))) == :wrong_texture("Aisle 2")
-  expect fault_in(atlas_of(two_aisles), two_aisles.replace("Jam", each("", "Tea")))
+  expect inspect(atlas_of(two_aisles.replace("Jam", "")), shop(two_aisles))
+    == :wrong_texture("Aisle 2")
+  expect inspect(atlas_of(two_aisles), shop(two_aisles.replace("Jam", each("", "Tea"))))
     == :wrong_texture("Aisle 2")
 }
 
 test "a piece of a fixture that has lost its texture is caught" {
   var made = atlas_of(two_sheets())
   made.drawing.sheets[each(0, 1)].strokes.retain(stroke => stroke.ink is not :texture_dot)
-  expect fault_in(made, two_sheets()) == :wrong_texture("Fish")
+  expect inspect(made, shop(two_sheets())) == :wrong_texture("Fish")
 }
 
 test "texture on the open floor is caught" {
   var made = atlas_of(two_aisles)
   (x, y) = (made.drawing.floors[0].x.high - 200, made.drawing.floors[0].y.middle())
   made.drawing.sheets[0].strokes.push(Stroke.between(:texture_dot, x, y, x, y))
-  expect fault_in(made) == :texture_astray("Map, Shop")
+  expect inspect(made, shop(two_aisles)) == :texture_astray("Map, Shop")
 }
 
 const doors = """
@@ -198,7 +191,7 @@ const doors = """
 
 test "a door that's walled up is caught, and so is a break that's no door" {
   var made = atlas_of(doors)
-  expect fault_in(made, doors) is none
+  expect inspect(made, shop(doors)) is none
 
   floor = made.drawing.floors[0]
   edit strokes = made.drawing.sheets[0].strokes
@@ -207,11 +200,11 @@ test "a door that's walled up is caught, and so is a break that's no door" {
     // The arrows go too, since a wall would crowd them.
     strokes.retain(stroke => stroke.ink != :arrow)
     strokes.push(Stroke.between(:wall, left, front, right, front))
-    expect fault_in(made, doors.replace("entrance", "door").replace("exit", "door"))
+    expect inspect(made, shop(doors.replace("entrance", "door").replace("exit", "door")))
       == :wrong_doors(:front)
   } else {
     strokes[0].path.from.y += 100
-    expect fault_in(made, doors) == :wrong_doors(:left)
+    expect inspect(made, shop(doors)) == :wrong_doors(:left)
   }
 }
 
@@ -225,30 +218,30 @@ test "a door that's drawn in the wrong place, or as the wrong kind, is caught" {
     ("exit,", "door,"),
     ("door,", "entrance,"),
   )
-  expect fault_in(atlas_of(doors.replace(listed, drawn)), doors) == :wrong_doors(:front)
+  expect inspect(atlas_of(doors.replace(listed, drawn)), shop(doors)) == :wrong_doors(:front)
 }
 
 test "doors that have changed places with each other, or with an aisle, are caught" {
-  expect fault_in(atlas_of(doors.replace("Way in,,2,", "Way in,,6,")), doors)
+  expect inspect(atlas_of(doors.replace("Way in,,2,", "Way in,,6,")), shop(doors))
     == :out_of_order("Way in", "Way out")
-  expect fault_in(atlas_of(doors.replace("room,,12,", "room,,8.5,")), doors)
+  expect inspect(atlas_of(doors.replace("room,,12,", "room,,8.5,")), shop(doors))
     == :out_of_order("Tea", "Store room")
 }
 
 test "a store that's open on every side passes" {
   rows = "entrance,A,,0,0,20,0,\nexit,B,,0,10,20,0,\ndoor,C,,0,0,0,10,\nexit,D,,20,0,0,10,\n{two_sheets()}"
-  expect fault_in(atlas_of(rows), rows) is none
+  expect inspect(atlas_of(rows), shop(rows)) is none
 }
 
 test "a fixture that touches one wall can't close the way along another" {
   rows = "aisle,Tea,,1,5,1,5,"
-  expect fault_in(atlas_of("aisle,Tea,,0,5,1,5,"), rows) == :closed_way("the left wall", "Tea")
+  expect inspect(atlas_of("aisle,Tea,,0,5,1,5,"), shop(rows)) == :closed_way("the left wall", "Tea")
 }
 
 test "fixtures that touch in one place can't close the way between them in another" {
   hook = "counter,Deli,,,,,,1 1; 8 1; 8 2; 2 2; 2 6; 5 6; 5 7; 1 7\n"
   made = atlas_of(hook + "aisle,Tea,,5,2,1,5,")
-  expect fault_in(made, hook + "aisle,Tea,,6,2,1,5,") == :closed_way("Deli", "Tea")
+  expect inspect(made, shop(hook + "aisle,Tea,,6,2,1,5,")) == :closed_way("Deli", "Tea")
 }
 
 test "a wall across the floor is caught" {
@@ -256,7 +249,7 @@ test "a wall across the floor is caught" {
   floor = made.drawing.floors[0]
   x = floor.x.high - 200
   made.drawing.sheets[0].strokes.push(Stroke.between(:wall, x, floor.y.low, x, floor.y.high))
-  expect fault_in(made) == :wall_astray
+  expect inspect(made, shop(two_aisles)) == :wall_astray
 }
 
 // As if the list's reader had squared off the first fixture in `rows` from these corners.
@@ -264,8 +257,7 @@ fn fault_in_squaring(corners: Str, rows: Str) -> Fault? {
   var store = shop(rows)
   store.places[0].sides = shop("counter,Real,,,,,,{corners}").places[0].sides
   store.places[0].is_squared_off = true
-  made = atlas_of(rows)
-  find_fault(store, made.legend.labels, made.drawing, made.key_sheets, english(), 30)
+  inspect(atlas_of(rows), store)
 }
 
 test "a walkway that squaring off closed is caught" {
@@ -276,9 +268,9 @@ test "a walkway that squaring off closed is caught" {
 
 test "a yard that squaring off sealed is caught" {
   ring = "counter,Ring,,,,,,2 2; 4 2; 5 3; 3 3; 3 8; 9 8; 9 3; 6.1 3; 5.1 2; 10 2; 10 9; 2 9"
-  expect fault_in(atlas_of(ring), ring) is none
+  expect inspect(atlas_of(ring), shop(ring)) is none
 
   // The same ring with a slit of 10 cm, which is smoothed away.
   sealed = "counter,Ring,,,,,,2 2; 5 2; 5 3; 3 3; 3 8; 9 8; 9 3; 5.1 3; 5.1 2; 10 2; 10 9; 2 9"
-  expect fault_in(atlas_of(sealed), ring) == :closed_way("Ring", "Ring")
+  expect inspect(atlas_of(sealed), shop(ring)) == :closed_way("Ring", "Ring")
 }

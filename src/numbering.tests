@@ -1,8 +1,7 @@
 import ./atlas { Atlas }
 import ./inspection
-import ./route { Route }
-import ./samples { english, shop }
-import ./shopping { ShoppingList }
+import ./samples { english, route_for, shop }
+import ./spoiling { inspect, line_of }
 import ./trail { Trail }
 
 const three_counters = """
@@ -15,19 +14,14 @@ const three_counters = """
 // What the inspection makes of a trip to Bread and Fish, once its sheets have been spoiled.
 fn fault_after(rows: Str, spoil: fn(edit Atlas)) -> inspection.Fault? {
   store = shop(rows)
-  route = Route.plan(store, ShoppingList.read("Bread\nFish", store))
+  route = route_for(store, "Bread\nFish")
   var made = Atlas.new(store, english(), :a4, 30, route)
   spoil(edit made)
-  (labels, trail) = (made.legend.labels, Trail.of(route))
-  inspection.find_fault(store, labels, made.drawing, made.key_sheets, english(), 30, trail)
-}
-
-fn position_of(sheet: Sheet, text: Str) -> Size {
-  sheet.writing.find_where(line => line.text == text) else panic("{text} is on the sheet")
+  inspect(made, store, Trail.of(route))
 }
 
 fn change_places(edit sheet: Sheet, first: Str, second: Str) {
-  (i, j) = (position_of(sheet, first), position_of(sheet, second))
+  (i, j) = (line_of(sheet, first), line_of(sheet, second))
   sheet.writing.edit_two(i, j, (a, b) => swap(edit a.corner, edit b.corner))
 }
 
@@ -42,8 +36,8 @@ test "a stop's label that's inside a fixture, or nearer the checkout's disc, is 
   fault = fault_after(three_counters, made => {
     floor = made.drawing.floors[0]
     edit sheet = made.drawing.sheets[0]
-    bread = sheet.writing[position_of(sheet, "br")].corner
-    sheet.writing[position_of(sheet, "s1")].corner = if is_inside {
+    bread = sheet.writing[line_of(sheet, "br")].corner
+    sheet.writing[line_of(sheet, "s1")].corner = if is_inside {
       Point { x: bread.x, y: bread.y + 100 }
     } else {
       Point { x: floor.x.high - 250, y: floor.y.high - 150 }
@@ -57,7 +51,7 @@ test "a stop's label that's repeated is caught" {
   fault = fault_after(three_counters, made => {
     corner = Point { x: made.drawing.floors[0].x.high - 250, y: made.drawing.floors[0].y.middle() }
     edit sheet = made.drawing.sheets[0]
-    sheet.writing.push(Writing { ..sheet.writing[position_of(sheet, "s1")], corner })
+    sheet.writing.push(Writing { ..sheet.writing[line_of(sheet, "s1")], corner })
   })
 
   expect fault == :misnumbered(:wrong_count)

@@ -1,4 +1,4 @@
-import ./samples { jumbled, shop, some_names, strewn }
+import ./samples { jumbled, route_for, shop, some_names, strewn }
 import ./shopping { Errand }
 
 const rows = """
@@ -10,7 +10,7 @@ const rows = """
 
 fn just_tea() -> ShoppingList { ShoppingList.read("Tea", shop(rows)) }
 
-fn to_tea() -> Route { Route.plan(shop(rows), just_tea()) }
+fn to_tea() -> Route { route_for(shop(rows), "Tea") }
 
 test "a centimetre of overlap is caught, and so is a narrow door or the wrong one" {
   expect is_safe(to_tea(), shop(rows))

@@ -1,17 +1,12 @@
 import random
 import ./pacing
-import ./samples { cramped, shop, some_names }
+import ./samples { cramped, route_for, shop, some_names }
 
 const way_in = "entrance,In,,1,0,2,0,"
 
-fn planned(rows: Str, list: Str) -> Route {
-  store = shop(rows)
-  Route.plan(store, ShoppingList.read(list, store))
-}
-
 // The places in order and the length, or else the refusal.
 fn outcome(rows: Str, list: Str) -> Text {
-  route = planned(rows, list) catch e { return e.message }
+  route = route_for(shop(rows), list) catch e { return e.message }
   spots: List<Spot> = [route.entrance] + route.legs.map(leg => leg.to)
   "{spots.map(spot => copy shop(rows).places[spot.place].name).join(", ")}: {route.length()}"
 }
@@ -28,7 +23,7 @@ test "you pay at the best checkout, or at one that's on the list" {
   expect outcome(rows, "Tea") == "In, Tea, Checkout 1, In: 16800"
   expect outcome(rows, "Checkout 2\nTea") == "In, Tea, Checkout 2, In: 30800"
   expect outcome(rows, "Checkout 2\nCheckout 1") == "In, Checkout 1, In: 3400"
-  expect planned(rows, "Tea").legs.map(leg => leg.purpose) == [:stop(1), :pay, :leave]
+  expect route_for(shop(rows), "Tea").legs.map(leg => leg.purpose) == [:stop(1), :pay, :leave]
 }
 
 test "a door can be a stop, even the one that you came in by" {
@@ -71,7 +66,7 @@ fn cost_of(route: Route) -> Int {
 
 fn expect_as_paced(store: Store, names: [Text]) {
   best = pacing.least_cost(store, names)
-  route = Route.plan(store, ShoppingList.read(names.join("\n"), store)) catch _ {
+  route = route_for(store, names.join("\n")) catch _ {
     expect best is none
     return
   }
@@ -103,7 +98,8 @@ test "that holds when places of any kind have a checkout's name" (seed: u32) {
 fn along_the_back(positions: [Int]) -> Int {
   rows = positions.map(x => "counter,Bay {x},,{x / 10}.{x % 10},9.98,0.1,0.02,")
   doors = "entrance,In,,0,9.38,0,0.6,\nexit,Out,,20,9.38,0,0.6,"
-  cost_of(planned("{doors}\n{rows.join("\n")}", positions.map(x => "Bay {x}").join("\n")))
+  store = shop("{doors}\n{rows.join("\n")}")
+  cost_of(route_for(store, positions.map(x => "Bay {x}").join("\n")))
 }
 
 test "a long list in a poor order is put in a better one" (seed: u32) {
@@ -117,7 +113,8 @@ test "a long list in a poor order is put in a better one" (seed: u32) {
 fn along_the_front(positions: [Int]) -> Int {
   rows = positions.map(x => "door,Hatch {x},,{x / 10}.{x % 10},0,0.6,0,")
   doors = "entrance,In,,3,0,2,0,\nexit,Out,,18,0,2,0,"
-  cost_of(planned("{doors}\n{rows.join("\n")}", positions.map(x => "Hatch {x}").join("\n")))
+  store = shop("{doors}\n{rows.join("\n")}")
+  cost_of(route_for(store, positions.map(x => "Hatch {x}").join("\n")))
 }
 
 test "12 stops get the best order, and 13 get no worse than the list's" {

@@ -142,11 +142,16 @@ pub fn some_names(store: Store, seed: Int, count: Int) -> List<Text> {
   names
 }
 
+// The route for a shopping list, which has a name on each line.
+pub fn route_for(store: Store, list: Str) -> Route {
+  Route.plan(store, ShoppingList.read(list, store))
+}
+
 // A route to those of `count` names that can be reached, if there are any.
 pub fn some_route(store: Store, seed: Int, count: Int) -> Route? {
   var list = "", found: Route? = none
   for name in some_names(store, seed, count) {
-    found = Route.plan(store, ShoppingList.read("{list}{name}", store)) catch _ { continue }
+    found = route_for(store, "{list}{name}") catch _ { continue }
     list.add("{name}\n")
   }
 

@@ -1,27 +1,22 @@
 import ./atlas { Atlas }
-import ./inspection { Fault, find_fault }
 import ./route { Route }
-import ./samples { english, shop, some_route }
+import ./samples { english, route_for, shop, some_route }
 import ./sheet { MinimumGap, Paper, Stroke }
-import ./shopping { ShoppingList }
+import ./spoiling { inspect }
 import ./store { Side }
 import ./tiles { TiledFloor }
 
 // The walk to the Deli passes Jam on its left.
 const rows = "entrance,In,,1,0,2,0,\naisle,Jam,,2.5,4,2,2,\ncounter,Deli,,0,9,4,1,"
 
-fn to_deli(store: Store) -> Route { Route.plan(store, ShoppingList.read("Deli", store)) }
+fn to_deli(store: Store) -> Route { route_for(store, "Deli") }
 
 fn atlas_of(store: Store) -> Atlas { Atlas.new(store, english(), :a4, 30, to_deli(store)) }
-
-fn fault_in(made: Atlas, store: Store, trail: Trail) -> Fault? {
-  find_fault(store, made.legend.labels, made.drawing, made.key_sheets, english(), 30, trail)
-}
 
 test "a trail with no line, no mark or a stray line is caught" {
   store = shop(rows)
   var made = atlas_of(store)
-  expect fault_in(made, store, Trail.of(to_deli(store))) is none
+  expect inspect(made, store, Trail.of(to_deli(store))) is none
 
   (x, y) = (made.drawing.floors[0].x.middle(), made.drawing.floors[0].y.middle())
   edit strokes = made.drawing.sheets[0].strokes
@@ -31,13 +26,13 @@ test "a trail with no line, no mark or a stray line is caught" {
     else => strokes.push(Stroke.between(:trail, x, y, x + 90, y))
   }
 
-  expect fault_in(made, store, Trail.of(to_deli(store))) == :trail_astray
+  expect inspect(made, store, Trail.of(to_deli(store))) == :trail_astray
 }
 
 test "a trail on the wrong side of a fixture is caught" {
   made = atlas_of(shop(rows.replace("2.5,4,2,2", "2.4,4,0.4,2")))
   store = shop(rows.replace("2.5,4,2,2", "1.2,4,0.4,2"))
-  expect fault_in(made, store, Trail.of(to_deli(store))) == :trail_astray
+  expect inspect(made, store, Trail.of(to_deli(store))) == :trail_astray
 }
 
 test "a trail carries on to the next sheet, and one that stops short of the cut is caught" {
@@ -51,7 +46,7 @@ test "a trail carries on to the next sheet, and one that stops short of the cut 
   edit line = made.drawing.sheets[0].strokes.first_where(stroke => stroke.ink is :trail)
     else panic("there's one")
   line.path.to.x -= 1
-  expect fault_in(made, store, Trail.of(to_deli(store))) == :trail_astray
+  expect inspect(made, store, Trail.of(to_deli(store))) == :trail_astray
 }
 
 test "a sidestep that's lined up away leaves one straight line" {
