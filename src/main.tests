@@ -9,6 +9,16 @@ const market: Str = embed "../examples/market.csv"
 const kiosk =
   "kind,name,x,y,width,depth\nstore,Kiosk,0,0,4,3\ncounter,Till,1,1,2,1\ndoor,Door,1,0,1,0"
 
+const two_departments = """
+  kind,name,department,x,y,width,depth
+  store,Shop,,0,0,12,9
+  entrance,Way in,,1,0,1.5,0
+  aisle,Aisle 1,Fresh,3,3,1,4
+  aisle,Aisle 2,Bread,4,3,1,4
+  """
+
+fn with_headings(rows: Str) -> Text { "kind,name,department,x,y,width,depth,corners\n{rows}" }
+
 fn with_tool(scene: fn()) {
   files: List<(Str, [u8])> = [("market", market), ("kiosk", kiosk), ("english", english_table)]
   scenarios.run(main, autostart: false, files: files, scene)
@@ -55,24 +65,20 @@ test "a folder with anything else in it is left alone" with scenarios {
 }
 
 test "a key.txt of your own isn't taken for a map's" with scenarios {
-  with_tool(() => {
-    write_file("mine/key.txt", "The safe's code is 4711.\n")
-    expect run_command("kiosk english -o mine")
-      == failure(3, "couldn't save to mine: it holds key.txt, which isn't part of a map")
-    expect saved("mine/key.txt") == "The safe's code is 4711.\n"
-  })
+  with_tool(() => { expect_spared("key.txt", "The safe's code is 4711.\n") })
 }
 
 const map_files: List<Text> = ["map-1.svg", "key-1.svg", "key.txt", "description.txt"]
 
-// A run is refused, and leaves this file as it was and alone in its folder.
-fn expect_spared(name: Str, mine: Str) {
+// With this file in the folder, a run is refused, and leaves it and any earlier map as they were.
+fn expect_spared(name: Str, mine: [u8]) {
   write_file("map/{name}", mine)
-  write_file("store", misnamed_departments.replace("dept,", "department,"))
+  before = map_files.map(file => read_file_bytes("map/{file}"))
+  write_file("store", two_departments)
   expect run_command("store english --out map")
     == failure(3, "couldn't save to map: it holds {name}, which isn't part of a map")
-  expect saved("map/{name}") == mine
-  expect map_files.filter(file => read_file("map/{file}") is not none) == [name]
+  expect read_file_bytes("map/{name}") is some(kept) and kept == mine
+  expect map_files.map(file => read_file_bytes("map/{file}")) == before
 }
 
 test "a description.txt of your own, with a title, a blank line and a sentence, is spared"
@@ -108,18 +114,13 @@ const town_plan = """
 test "no file is removed unless a run saved it under that name" with scenarios {
   with_tool(() => {
     expect run_command("kiosk english -o earlier").exit_code == 0
-    if each(false, true) { expect run_command("kiosk english -o out").exit_code == 0 }
+    if each(false, true) { expect run_command("kiosk english -o map").exit_code == 0 }
 
     name = each("key.txt", "description.txt", "map-1.svg", "key-1.svg", "map-2024.svg")
     renamed = saved(if name == "map-1.svg" { "earlier/key-1.svg" } else { "earlier/map-1.svg" })
     texts: List<Text> = ["", "Key.\nIt's under the mat.\n\nAsk Jo.\n", town_plan, renamed]
     contents: List<List<u8>> = texts.map(text => copy text.bytes) + [[0xff, 0xfe, 0]]
-    mine = contents[each(0..5)]
-    write_file("out/{name}", mine)
-
-    expect run_command("kiosk english -o out")
-      == failure(3, "couldn't save to out: it holds {name}, which isn't part of a map")
-    expect read_file_bytes("out/{name}") == mine
+    expect_spared(name, contents[each(0..5)])
   })
 }
 
@@ -156,14 +157,6 @@ test "each mistake has its message and its exit code, and nothing is saved" with
   })
 }
 
-const misnamed_departments = """
-  kind,name,dept,x,y,width,depth
-  store,Shop,,0,0,12,9
-  entrance,Way in,,1,0,1.5,0
-  aisle,Aisle 1,Fresh,3,3,1,4
-  aisle,Aisle 2,Bread,4,3,1,4
-  """
-
 const misnamed_corners = """
   kind,name,department,x,y,width,depth,outline
   store,Shop,,0,0,12,9,
@@ -182,7 +175,7 @@ const unnamed_departments = """
 test "a column that would be lost is refused, and nothing is saved or replaced" with scenarios {
   with_tool(() => {
     (list, column) = each(
-      (misnamed_departments, `the column "dept"`),
+      (two_departments.replace("department", "dept"), `the column "dept"`),
       (misnamed_corners, `the column "outline"`),
       (unnamed_departments, "column 3, which has no heading,"),
     )
@@ -200,12 +193,19 @@ test "a column that would be lost is refused, and nothing is saved or replaced" 
   })
 }
 
-// What's saved for a list that fits on one sheet: the map, the key, key.txt and the description.
-fn files_for(list: Str) -> List<Text> {
+data Files { map_sheet: Text, key_sheet: Text, key_text: Text, description: Text }
+
+// What's saved for a store that fits on one sheet.
+fn files_for(list: Str, options: Str = "") -> Files {
   write_file("store", list)
-  expect run_command("store english --out map")
+  expect run_command("store english --out map {options}")
     == CommandResult { stdout: "Saved 1 map sheet, 1 key sheet, key.txt and description.txt.\n" }
-  map_files.map(name => saved("map/{name}"))
+  Files {
+    map_sheet: saved("map/map-1.svg"),
+    key_sheet: saved("map/key-1.svg"),
+    key_text: saved("map/key.txt"),
+    description: saved("map/description.txt"),
+  }
 }
 
 test "notes and blank columns leave no trace in what's saved" with scenarios {
@@ -217,9 +217,9 @@ test "notes and blank columns leave no trace in what's saved" with scenarios {
       aisle,Aisle 1,Fresh,3,3,1,4,chilly,,,,
       aisle,Aisle 2,Bread,4,3,1,4,,,,,
       """)
-    expect files[3].contains("It's in Fresh, and its texture is dots.")
-    expect files[3].contains("It's in Bread, and its texture is level lines.")
-    expect files == files_for(misnamed_departments.replace("dept,", "department,"))
+    expect files.description.contains("It's in Fresh, and its texture is dots.")
+    expect files.description.contains("It's in Bread, and its texture is level lines.")
+    expect files == files_for(two_departments)
   })
 }
 
@@ -232,8 +232,8 @@ test "with notes and no departments, nothing has a texture" with scenarios {
       aisle,Aisle 1,3,3,1,4,chilly
       aisle,Aisle 2,4,3,1,4,
       """)
-    expect not files[0].contains("class='texture'")
-    expect files[3].count("It has no texture.") == 2
+    expect not files.map_sheet.contains("class='texture'")
+    expect files.description.count("It has no texture.") == 2
   })
 }
 
@@ -258,13 +258,15 @@ test "a walkway between a slanted aisle and a plain counter is one, whichever is
       store,Warehouse,,0,0,500,500,
       {rows}
       """)
-    (some(from), some(to)) = (outline_xs(files[0], left).max(), outline_xs(files[0], right).min())
-      else panic("both are drawn")
+    (some(from), some(to)) = (
+      outline_xs(files.map_sheet, left).max(),
+      outline_xs(files.map_sheet, right).min(),
+    ) else panic("both are drawn")
     expect to - from - 10 == 66  // An outline is 1 mm thick, which leaves 6.6 mm bare.
-    expect files[3].contains(
+    expect files.description.contains(
       "On its right is a slanted walkway of at least 0.6 metres, and then Till."
     )
-    expect files[3].contains(
+    expect files.description.contains(
       "On its left is a slanted walkway of at least 0.6 metres, and then Aisle 1."
     )
   })
@@ -272,21 +274,8 @@ test "a walkway between a slanted aisle and a plain counter is one, whichever is
 
 // The sentences about the order of the aisles, for a store of this size with these aisles.
 fn orders_in(width: Int, depth: Int, aisles: Str) -> List<Text> {
-  write_file(
-    "store",
-    """
-      kind,name,department,x,y,width,depth,corners
-      store,Shop,,0,0,{width},{depth},
-      entrance,Way in,,1,0,1.5,0,
-      {aisles}
-      """,
-  )
-  expect run_command("store english --out map")
-    == CommandResult { stdout: "Saved 1 map sheet, 1 key sheet, key.txt and description.txt.\n" }
-  saved("map/description.txt")
-    .lines()
-    .filter(line => line.starts_with("From"))
-    .map(line => "{line}")
+  list = with_headings("store,Shop,,0,0,{width},{depth},\nentrance,Way in,,1,0,1.5,0,\n{aisles}")
+  files_for(list).description.lines().filter(line => line.starts_with("From")).map(line => "{line}")
 }
 
 test "a long aisle doesn't join the front row to the back row" with scenarios {
@@ -411,7 +400,7 @@ const two_fruit_stands = """
   """
 
 fn visit(rows: Str, list: Str) -> CommandResult {
-  write_file("store", "kind,name,department,x,y,width,depth,corners\n{rows}")
+  write_file("store", with_headings(rows))
   write_file("list", list)
   run_command("store english --out map --paper a3 --visit list")
 }
@@ -629,10 +618,8 @@ test "a disc that a stop shares with the checkout has the stop's label" with sce
 
 // The paragraph of the description that's about this place.
 fn paragraph_about(name: Str, rows: Str) -> Text {
-  write_file("store", "kind,name,department,x,y,width,depth,corners\n{rows}")
-  expect run_command("store english --out map --paper a3")
-    == CommandResult { stdout: "Saved 1 map sheet, 1 key sheet, key.txt and description.txt.\n" }
-  saved("map/description.txt").lines().first_where(line => line.starts_with("{name} has the label"))
+  files = files_for(with_headings(rows), "--paper a3")
+  files.description.lines().first_where(line => line.starts_with("{name} has the label"))
     else panic("every place has a paragraph")
 }
 
@@ -703,28 +690,18 @@ test "if the counter is walled off, an aisle of the same name won't do" with sce
   })
 }
 
-// A run is refused, and leaves this file and the earlier map beside it as they were.
-fn expect_copy_kept(name: Str, mine: Str) {
-  earlier = map_files.map(file => saved("out/{file}"))
-  write_file("out/{name}", mine)
-  expect run_command("kiosk english -o out --paper a3")
-    == failure(3, "couldn't save to out: it holds {name}, which isn't part of a map")
-  expect saved("out/{name}") == mine
-  expect map_files.map(file => saved("out/{file}")) == earlier
-}
-
 test "a copy of a sheet with zeros before its number is kept" with scenarios {
   with_tool(() => {
-    expect run_command("kiosk english -o out").exit_code == 0
+    expect run_command("kiosk english -o map").exit_code == 0
     (original, name) = each(("map-1.svg", "map-01.svg"), ("key-1.svg", "key-001.svg"))
-    expect_copy_kept(name, saved("out/{original}"))
+    expect_spared(name, saved("map/{original}"))
   })
 }
 
 test "a real file is kept under any name that no run saves, even if its title agrees"
     with scenarios {
   with_tool(() => {
-    expect run_command("kiosk english -o out").exit_code == 0
+    expect run_command("kiosk english -o map").exit_code == 0
 
     // One character is put in, swapped or left out, anywhere in the name.
     original = each(map_files)
@@ -733,8 +710,8 @@ test "a real file is kept under any name that no run saves, even if its title ag
     if name == original or name is "map-10.svg" | "key-10.svg" { return }
 
     number = name.trim_suffix(".svg").cut('-').1?.to_int() else 1
-    retitled = saved("out/{original}").replace(", Kiosk</title>", " {number} of 2, Kiosk</title>")
-    expect_copy_kept(name, retitled)
+    retitled = saved("map/{original}").replace(", Kiosk</title>", " {number} of 2, Kiosk</title>")
+    expect_spared(name, retitled)
   })
 }
 
