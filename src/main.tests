@@ -100,8 +100,15 @@ test "each mistake has its message and its exit code, and nothing is saved" with
     write_file("odd", kiosk.replace("Till", "Till #1"))
     expect run_command("odd english -o out")
       == failure(1, "the braille table has no row for \"#\", which is in \"Till #1\"")
+    wine = "counter,Wine,,,,,,3 1; 6 1; 6.95 8; 7.9 1; 11 1; 11 9; 3 9"
+    write_file("bay", with_headings("store,Shop,,0,0,12,10,\nentrance,Way in,,1,0,2,0,\n{wine}"))
+    expect run_command("bay english -o out") == failure(
+      1,
+      "bay: line 4: squaring off Wine would fill in a dead end, so list it as boxes or in steps",
+    )
     expect run_command("kiosk lost -o out") == failure(2, "lost: no such file or folder")
-    expect run_command("kiosk english -o out --gap 1.9").exit_code == 2
+    small_gap = run_command("kiosk english -o out --gap 1.9")
+    expect small_gap.exit_code == 2 and small_gap.stderr.contains("from 2 to 6")
     expect run_command("kiosk english -o out --paper a5").exit_code == 2
     expect run_command("kiosk english -o english").exit_code == 3
     expect read_file("out/map-1.svg") is none

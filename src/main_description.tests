@@ -169,3 +169,17 @@ test "what's inside a U is only named on the side that the U opens to" with scen
     )
   })
 }
+
+test "a slanted walkway is called too narrow if its two sides come close inside a U"
+    with scenarios {
+  with_tool(() => {
+    rows = """
+      store,Shop,,0,0,12,12,
+      entrance,Way in,,1,0,1,0,
+      counter,Deli,,,,,,3 1; 9 1; 9 9; 8 9; 8 2; 5 2; 5 9; 3.9 9
+      counter,Hook,,,,,,1.8 8; 2.8 8; 2.8 10; 7 10; 7 6; 7.6 6; 7.6 11; 1.8 11
+      """
+    expect paragraph_about("Deli", rows)
+      .contains("On its left is a gap of 0.2 metres, too narrow to walk through, and then Hook.")
+  })
+}

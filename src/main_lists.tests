@@ -105,3 +105,20 @@ test "a message counts the lines of blank rows" with scenarios {
     )
   })
 }
+
+test "a message counts a note's line breaks, under headings that repeat" with scenarios {
+  with_tool(() => {
+    list = """
+      kind,name,x,y,width,depth\u{a0},notes,notes
+      store,Shop,0,0,12,10,"measured
+      on Monday",
+      ,,
+      entrance,Way in,1,0,2,0,,heavy
+      aisle,Tea,11\u{a0},2,2,6,,
+      """
+    write_file("store", "{list}\n".replace("\n", "\r\n"))
+    expect run_command("store english --out map --paper a3")
+      == failure(1, "store: line 6: Tea reaches outside the store")
+    expect read_file("map/map-1.svg") is none
+  })
+}

@@ -56,6 +56,25 @@ test "a pillar at the middle of the near side doesn't send you round to the far 
   })
 }
 
+test "in a divided store, you use the entrance that serves your whole list" with scenarios {
+  with_tool(() => {
+    rows = """
+      store,Shop,,0,0,12,10,
+      entrance,West door,,1,0,2,0,
+      entrance,East door,,10,0,2,0,
+      obstacle,Barrier,,6,0,0.5,10,
+      aisle,Tea,,3,4,1,2,
+      aisle,Jam,,8,4,1,2,
+      """
+    expect visit(rows, "Tea\nJam\n") == failure(
+      1,
+      `list: "Jam" can't be reached from the entrance that the rest of your list needs`,
+    )
+    expect read_file("map/map-1.svg") is none
+    expect visit(rows, "Jam\n") == routed("12.8 metres: East door, then Jam, then East door")
+  })
+}
+
 test "a list that's refused saves nothing" with scenarios {
   with_tool(() => {
     cut_off = tight_squeeze.replace("0,3,2,1", "0,3,4,1").replace("2.6,3,5.4", "4.5,4.5,5.5")

@@ -122,3 +122,19 @@ test "a disc that a stop shares with the checkout has the stop's label" with sce
     expect saved("map/map-1.svg").count("class='trail stop'") == 1
   })
 }
+
+test "the stops' labels begin with st if a place's label is like a stop's" with scenarios {
+  with_tool(() => {
+    rows = """
+      store,Shop,,0,0,12,10,
+      entrance,Way in,,1,0,2,0,
+      exit,Way out,,12,8.2,0,1,
+      counter,Stall 4,,0,3,1.7,2,
+      counter,Deli,,0,9,4,1,
+      """
+    expect visit(rows, "Deli\nStall 4\n")
+      == routed("18.1 metres: Way in, then Stall 4, then Deli, then Way out")
+    expect braille_on("map-1.svg", "braille label") == ["wi", "wo", "s4", "de", "st1", "st2"]
+    expect saved("map/key.txt").ends_with("\nS T 1: Stop 1, Stall 4.\nS T 2: Stop 2, Deli.\n")
+  })
+}
