@@ -39,47 +39,9 @@ The sheets keep these with or without a trail.
     part of it is nearer to that disc than to any other, even one on the next sheet.
 
 ## Other rules that a user would notice
-- All the floor that's left free of aisles, counters and obstacles is where you'd walk. An aisle is
-  the shelving, and not the lane beside it.
-- Braille has dots 1.4 mm across, and lines 10 mm apart, or more if the gap needs it. It has no
-  capitals or contractions. A character that's missing from the table is refused, and not skipped.
-- A letter that could be read as a digit gets the letter sign after a number, even with punctuation
-  between them, as in "3.a" or "4-b".
-- The program's own words are English. The sheets have no print, since print would swell too.
-- A rounded or slanted side is squared off outward, and the description measures to the squared
-  shape. The list is refused if that would push a side out by a metre or more, or close a way past
-  it, or fill in a metre or more of a dead end that's as wide as a walkway. That's measured to the
-  nearest 5 cm, and even where the dead end can't be reached. So long diagonal aisles, and long
-  diagonal lanes into a fixture, have to be listed as boxes or in steps.
-- Steps are drawn as they're listed, and never merged. Each gets room for a label.
-- Edges within 20 cm of each other are lined up, which removes notches and bumps that small. A
-  squared-off fixture keeps its narrow slits, since they may be wider in the store.
-- No gap between places is ever closed, however narrow. One that's 60 cm or more from left to right,
-  or from front to back, is a walkway, and is drawn at least twice the minimum gap wide. The
-  description calls a narrower one too narrow to walk through, though the map may stretch it as wide
-  as a walkway.
-- Every gap beside or inside a squared-off fixture is drawn as wide as a walkway, since it may be one.
-  Where two squared shapes leave under 60 cm, but the listed outlines are nowhere that close, the
-  description calls it "a slanted walkway of at least 0.6 metres". If the outlines come within 60 cm
-  anywhere, even inside a U, it's called too narrow.
-- The map isn't to scale: each fixture grows to hold its label and a patch of texture. A store that
-  then doesn't fit is cut into rows and columns of sheets, along walkways where it can be. A fixture
-  that's cut has its label on each piece.
-- "From left to right" is about the aisles that are overall at least as deep as they're wide. A row
-  is all of those that one line parallel to the front wall goes through, in the order that it first
-  meets them. It goes by the squared-off shapes at real size, and a line along an aisle's very edge
-  isn't a row. Each row of two or more gets a sentence, front row first, unless its aisles are all in
-  a longer row or an earlier one. So an aisle may be in several. "From front to back" follows, and
-  does the same for the wider aisles, leftmost row first.
-- Aisles that share a name are still separate aisles, so two rows may read the same.
-- A numbered aisle is labelled with its number, and anything else with its initial and its number,
-  or with two letters. Where two places want one label, the first in the list gets it. Names may repeat.
-- There are seven textures, so a larger store uses some for several departments. Touching at a
-  corner counts as touching. If no way is found to keep all neighbours different, the list is refused.
-  The search never goes back on a choice, so it can refuse a store that seven textures would do for.
-- Departments' names are matched whatever their case. A door's department is ignored.
-- A cell or a heading that has only spaces, of any kind, is blank. Columns that are ignored may share a
-  heading, but a known heading can't be repeated. The braille table's other columns are all ignored.
+### The lists and the folder
+- Columns that are ignored in the store's list may share a heading, but a known heading can't be repeated.
+  The braille table's other columns are all ignored.
 - A blank row is skipped however many cells it has. One above the headings is refused, unless it's an
   empty line.
 - The numbers in a corners cell are parted by ordinary spaces or tabs, and only those are ignored around a
@@ -87,29 +49,64 @@ The sheets keep these with or without a trail.
 - A column that would be lost is reported before any other mistake in the list, unless the file can't
   be split into cells at all, as with a stray quotation mark.
 - No length may be over 10,000 metres.
+- Departments' names are matched whatever their case. A door's department is ignored.
+- A run of spaces inside a name counts as one, in the store's list and the shopping list.
 - The output folder's parent has to exist.
-- A run of spaces inside a name on the shopping list counts as one, as it does in the store's list.
+
+### The map
+- All the floor that's left free of fixtures is where I'd walk.
+- The list is refused if squaring off would push a side out by a metre or more, or close a way past it, or
+  fill in a metre or more of a dead end that's as wide as a walkway. That's measured to the nearest 5 cm,
+  and even where the dead end can't be reached.
+- A diagonal aisle's steps are drawn as they're listed, each with room for a label.
+- Lining up removes notches of up to 20 cm, but a squared-off fixture keeps its narrow slits, since they
+  may be wider in the store.
+- No gap between places is ever closed, however narrow. A walkway is measured from left to right, or from
+  front to back, and is drawn at least twice the minimum gap wide. So is every gap beside or inside a
+  squared-off fixture, since it may be one.
+- Each fixture grows to hold its label and a patch of texture. A store that then doesn't fit is cut into
+  rows and columns of sheets, along walkways where it can be.
+- There are seven textures, so a larger store uses some for several departments. Touching at a corner
+  counts as touching. The search for them can refuse a store that seven would do for.
+
+### Braille and labels
+- Braille has dots 1.4 mm across, and lines 10 mm apart, or more if the gap needs it. It has no
+  capitals or contractions. A character that's missing from the table is refused, and not skipped.
+- A letter that could be read as a digit gets the letter sign after a number, even with punctuation
+  between them, as in "3.a" or "4-b".
+- The program's own words are English. The sheets have no print, since print would swell too.
+- A numbered aisle is labelled with its number, and anything else with its initial and its number,
+  or with two letters. Where two places want one label, the first in the list gets it.
+
+### The description
+- Where two squared shapes leave under 60 cm, but the listed outlines are nowhere that close, the gap is
+  called "a slanted walkway of at least 0.6 metres".
+- "From left to right" is about the aisles that are overall at least as deep as they're wide. A row
+  is all of those that one line parallel to the front wall goes through, in the order that it first
+  meets them. It goes by the squared-off shapes at real size, and a line along an aisle's very edge
+  isn't a row. Each row of two or more gets a sentence, front row first, unless its aisles are all in
+  a longer row or an earlier one. So an aisle may be in several. "From front to back" follows, and
+  does the same for the wider aisles, leftmost row first.
+- Aisles that share a name are still separate aisles, so two rows may read the same.
+
+### A trip
 - A list of nothing but checkouts isn't empty: I go in, pay and leave. A name that a checkout shares with
   another kind of place means the checkout.
+- If only some of the checkouts on my list can be reached, I pay at one of those.
 - Any door can be a stop, even one under 60 cm, since I only stand at it. A store whose exits are all too
   narrow or out of reach is refused, and I'm not sent back to an entrance.
-- I always stand on a whole centimetre, so that the steps add up exactly. A middle that falls on a half is
-  rounded toward the left wall or the front.
-- A fixture's sides are those of its squared-off shape, and my middle is never beyond a side's ends. The
-  route keeps to the squared shapes, so it doesn't use what the description calls a slanted walkway.
+- Where I'd stand on a half centimetre, that's rounded toward the left wall or the front. My middle is
+  never beyond the ends of the side that I stand at.
 - I never go out and in again. Where entrances lead to separate parts of the floor, "the longest side that
   I can get to" is judged from the entrance that I use. If each stop can be reached, but not all from one
   entrance, the refusal quotes the first that can't be reached along with those before it.
 - Refusals come in this order: an empty list, an unknown name, no way in, a stop, the checkout, no way out.
 - Turning to face the way out is free.
-- If only some of the checkouts on my list can be reached, I pay at one of those.
 - With over 12 stops, the order is my list's or else always the nearest stop next, whichever is shorter.
 - A step passes a fixture if I walk some way alongside it, a metre or less from my middle, even if it's
   behind another. It's named once for each hand, where I first draw level, and the nearer comes first.
-- The trail is a thin line with beads, and its mark is a disc 6 mm across. It starts and ends just inside
-  the doors, and doesn't show which way I go. Stretches on one line are drawn as one, and stops at one spot
-  share a mark. Lining up edges can also merge those that are within 20 cm of each other.
-- A stop's label is s and its number. In a store where any place has a label like that, as Stall 4 has
-  s4, all the stops' labels begin with st instead.
-- "Stops" is the last section of each key. Its entries are in the order of their first stops, and each
-  names all the stops at its disc, even one that I come back for later. It names no map sheet.
+- The trail starts and ends just inside the doors, and doesn't show which way I go. Its discs are 6 mm
+  across. Stretches on one line are drawn as one, and stops at one spot share a disc. Lining up can also
+  merge those that are within 20 cm of each other.
+- An entry under "Stops" in a key names all the stops at its disc, even one that I come back for later,
+  as in "Stop 1, Jars, and stop 2, Cans". It names no map sheet.
