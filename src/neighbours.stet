@@ -51,13 +51,14 @@ pub fn nearest(store: Store, at: Size, side: Side, among: Among = :all_places) -
       }
   }
 
-  ours = store.places[at].region
+  place = store.places[at]
+  ours = place.region
   to_wall =
     distance_to(ours.bounds(), side.of(store.floor), side) else panic("a place is in the store")
   outer = outer_faces(ours, side)
   var found = Nearest { distance: to_wall, names: [wall_name(side)] }
   for other_at, other in store.places {
-    if other_at == at or not among.includes(other, store.places[at]) { continue }
+    if other_at == at or not among.includes(other, place) { continue }
     distance = least_distance(ours, outer, other.region, side) else continue
     if distance < found.distance { found = Nearest { distance, names: [] } }
     if distance == found.distance { found.names.push(other.name) }
